@@ -1,0 +1,19 @@
+// How a rate constant depends on the temperature.
+
+const gas_constant = 8.31446261815324  // J/(mol K)
+
+// The default reference is infinitely hot, which makes `value` the pre-exponential factor.
+pub data RateConstant {
+  value: F64,
+  reference_kelvin: F64 = F64.infinity(),
+  activation_energy: F64 = 0.0,  // J/mol
+}
+
+pub fn RateConstant.at(self, kelvin: F64) -> F64 {
+  @value * (@activation_energy / gas_constant * (1.0 / @reference_kelvin - 1.0 / kelvin)).exp()
+}
+
+// Returns the derivative of `at`, per kelvin.
+pub fn RateConstant.slope_at(self, kelvin: F64) -> F64 {
+  @at(kelvin) * (@activation_energy / gas_constant / kelvin / kelvin)
+}

@@ -1,0 +1,130 @@
+// Mass-action rates and their exact derivatives, built from a network's reaction list.
+// Concentrations are in mol/L, and rates in mol/(L s).
+
+import ./arrhenius { RateConstant }
+import ./network { Network, Reaction, Term }
+
+// One direction of a reaction. `sign` is 1 for the forward one, and -1 for the backward one.
+type Direction { reaction: Size, sign: F64, constant: RateConstant, reactants: List<Term> }
+
+// How many moles of a species a mole of reaction makes. It's negative for one that's used up.
+pub data Change { species: Size, moles: F64 }
+
+pub type Kinetics {
+  directions: List<Direction>,
+  pub readonly changes: List<List<Change>>,  // by reaction
+}
+
+// The derivative of a reaction's rate by a concentration. Entries for the same pair add up.
+pub data Partial { reaction: Size, species: Size, value: F64 }
+
+pub data Derivatives { by_concentration: List<Partial>, by_kelvin: List<F64> }
+
+pub fn Kinetics.new(network: Network) -> Kinetics {
+  var directions = List<Direction>()
+  for reaction, listed in network.reactions {
+    directions.push(Direction {
+      reaction,
+      sign: 1.0,
+      constant: listed.forward,
+      reactants: listed.reactants,
+    })
+
+    if listed.backward is some(constant) {
+      directions.push(Direction { reaction, sign: -1.0, constant, reactants: listed.products })
+    }
+  }
+
+  Kinetics { directions, changes: network.reactions.map(net_changes) }
+}
+
+// A catalyst is left out, so that rounding can't change how much of it there is.
+fn net_changes(reaction: Reaction) -> List<Change> {
+  var net = Map<Size, Int>()
+  for term in reaction.reactants { net.get_or_insert(term.species, 0) -= term.coefficient }
+  for term in reaction.products { net.get_or_insert(term.species, 0) += term.coefficient }
+  net.retain((_, moles) => moles != 0)
+  net.map((species, moles) => Change { species, moles: F64(moles) })
+}
+
+// Returns each reaction's forward rate less its backward rate.
+pub fn Kinetics.net_rates(self, concentrations: [F64], kelvin: F64) -> List<F64> {
+  var rates = List.filled(@changes.size, 0.0)
+  for direction in @directions {
+    rates[direction.reaction] += direction.sign * direction.rate(concentrations, kelvin)
+  }
+
+  rates
+}
+
+// Returns each reaction's forward rate plus its backward rate.
+pub fn Kinetics.gross_rates(self, concentrations: [F64], kelvin: F64) -> List<F64> {
+  var rates = List.filled(@changes.size, 0.0)
+  for direction in @directions {
+    rates[direction.reaction] += direction.rate(concentrations, kelvin)
+  }
+
+  rates
+}
+
+// Returns the derivatives of the net rates.
+pub fn Kinetics.derivatives(self, concentrations: [F64], kelvin: F64) -> Derivatives {
+  var by_concentration = List<Partial>(), by_kelvin = List.filled(@changes.size, 0.0)
+  for direction in @directions {
+    terms = direction.reactants
+    by_kelvin[direction.reaction] += direction.sign * direction.constant.slope_at(kelvin)
+      * mass_action(terms, concentrations)
+
+    // This is the product rule. Dividing the rate by a concentration would break down at zero.
+    k = direction.sign * direction.constant.at(kelvin)
+    for at, term in terms {
+      order = Int(term.coefficient)
+      own = F64(order) * concentrations[term.species].powi(order - 1)
+      others =
+        mass_action(terms[..at], concentrations) * mass_action(terms[at + 1..], concentrations)
+      by_concentration.push(Partial {
+        reaction: direction.reaction,
+        species: term.species,
+        value: k * own * others,
+      })
+    }
+  }
+
+  Derivatives { by_concentration, by_kelvin }
+}
+
+// Returns how much each species changes when the given amounts pass through the reactions.
+//
+// Fast reactions that undo each other can pass huge amounts, which would swamp a slow reaction's
+// share of a plain sum. So this keeps what each addition rounds off (Knuth's two-sum).
+pub fn Kinetics.change_from(self, extents: [F64], species_count: Size) -> List<F64> {
+  var sums = List.filled(species_count, 0.0), rounded_off = List.filled(species_count, 0.0)
+  for reaction, extent in extents {
+    for change in @changes[reaction] {
+      term = change.moles * extent
+      before = sums[change.species]
+      after = before + term
+      kept = after - before
+      sums[change.species] = after
+      rounded_off[change.species] += (before - (after - kept))
+        + (term - kept)
+        + change.moles.mul_add(extent, -term)
+    }
+  }
+
+  for species, lost in rounded_off { sums[species] += lost }
+  sums
+}
+
+fn Direction.rate(self, concentrations: [F64], kelvin: F64) -> F64 {
+  @constant.at(kelvin) * mass_action(@reactants, concentrations)
+}
+
+fn mass_action(terms: [Term], concentrations: [F64]) -> F64 {
+  var product = 1.0
+  for term in terms {
+    product *= concentrations[term.species].powi(term.coefficient)
+  }
+
+  product
+}

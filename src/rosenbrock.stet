@@ -1,0 +1,197 @@
+// One step of RODAS4, an L-stable Rosenbrock method of order 4 with an error estimate of order 3.
+// See Hairer and Wanner, "Solving Ordinary Differential Equations II", sections IV.7 and VI.4.
+
+import ./kinetics { Kinetics, Partial }
+import ./linear
+import ./temperature { Ramp }
+
+// Both are in mol/L. An extent is how much has passed through a reaction.
+pub data State { concentrations: List<F64>, extents: List<F64> }
+
+// The error that one step may add to each value.
+pub data Tolerance { relative: F64 = 1e-8, absolute: F64 = 1e-20 }
+
+// The end of a step. `error` is the largest estimated error, as a multiple of the tolerance.
+pub data Trial { state: State, error: F64 }
+
+// In the book's letters, these are alpha(i), gamma(i), a(i, j) and c(i, j).
+data Stage { time: F64, drift: F64, advance: List<F64>, carry: List<F64> }
+
+const gamma = 0.25
+
+const stages: List<Stage> = [
+  Stage { time: 0.0, drift: 0.25, advance: [], carry: [] },
+  Stage { time: 0.386, drift: -0.1043, advance: [1.544], carry: [-5.6688] },
+  Stage {
+    time: 0.21,
+    drift: 0.1035,
+    advance: [0.9466785280815826, 0.2557011698983284],
+    carry: [-2.430093356833875, -0.2063599157091915],
+  },
+  Stage {
+    time: 0.63,
+    drift: -0.0362,
+    advance: [3.314825187068521, 2.896124015972201, 0.9986419139977817],
+    carry: [-0.1073529058151375, -9.594562251023355, -20.47028614809616],
+  },
+  Stage {
+    time: 1.0,
+    drift: 0.0,
+    advance: [1.221224509226641, 6.019134481288629, 12.53708332932087, -0.687886036105895],
+    carry: [7.496443313967647, -10.24680431464352, -33.99990352819905, 11.7089089320616],
+  },
+  Stage {
+    time: 1.0,
+    drift: 0.0,
+    advance: [1.221224509226641, 6.019134481288629, 12.53708332932087, -0.687886036105895, 1.0],
+    carry: [
+      8.083246795921522, -7.981132988064893, -31.52159432874371, 16.31930543123136,
+      -6.058818238834054,
+    ],
+  },
+]
+
+const max_refinements = 8
+
+// A stage is solved once a refinement moves it by less than this share of the tolerance.
+const settled_share = 0.01
+
+// Tries a step of the given length. Returns none if its equations can't be solved accurately.
+pub fn attempt(
+  kinetics: Kinetics,
+  start: State,
+  ramp: Ramp,
+  seconds: F64,
+  tolerance: Tolerance,
+) -> Trial? {
+  derivatives = kinetics.derivatives(start.concentrations, ramp.start_kelvin)
+  weight = gamma * seconds
+  matrix = step_matrix(kinetics, derivatives.by_concentration, weight, start.concentrations.size)
+  system = StageSystem {
+    kinetics,
+    partials: derivatives.by_concentration,
+    weight,
+    factors: try linear.factor(matrix),
+  }
+
+  var increments = List<State>(), reached = copy start
+  for stage in stages {
+    reached = start.plus(increments, stage.advance)
+    rates = kinetics.net_rates(reached.concentrations, ramp.kelvin_after(stage.time * seconds))
+    warming = stage.drift * seconds * ramp.kelvin_per_second
+
+    var explicit = rates.map(rate => weight * rate)
+    add_scaled(edit explicit, weight * warming, derivatives.by_kelvin)
+    for at, carry in stage.carry {
+      add_scaled(edit explicit, gamma * carry, increments[at].extents)
+    }
+
+    increments.push(try system.solve(explicit, start.concentrations, tolerance))
+  }
+
+  // The last stage starts from the answer of order 3, so its increment is also the error estimate.
+  last = increments[stages.size - 1]
+  state = reached.plus([last], [1.0])
+  turnover = kinetics.gross_rates(state.concentrations, ramp.kelvin_after(seconds))
+    .map(rate => rate.abs() * seconds)
+  error = max(
+    tolerance.concentration_error(last.concentrations, start.concentrations, state.concentrations),
+    tolerance.extent_error(last.extents, state.extents, turnover),
+  )
+
+  Trial { state, error }
+}
+
+// Returns I - weight J, where J is the Jacobian of the concentrations' rates of change.
+fn step_matrix(
+  kinetics: Kinetics,
+  partials: [Partial],
+  weight: F64,
+  size: Size,
+) -> List<List<F64>> {
+  var rows = List.filled(size, List.filled(size, 0.0))
+  for at in 0..size { rows[at][at] = 1.0 }
+  for partial in partials {
+    for change in kinetics.changes[partial.reaction] {
+      rows[change.species][partial.species] -= weight * change.moles * partial.value
+    }
+  }
+
+  rows
+}
+
+// The linear equations that every stage of one step has to solve:
+//   extents = explicit + weight * partials * concentrations
+//   concentrations = kinetics.change_from(extents)
+type StageSystem {
+  kinetics: read Kinetics,
+  partials: [Partial],
+  weight: F64,
+  factors: linear.Factors,
+}
+
+// One solve would be exact but for rounding, which grows with stiffness and would leak atoms. So
+// this goes on solving for whatever the extents and the concentrations still disagree by.
+fn StageSystem.solve(self, take explicit: List<F64>, start: [F64], tolerance: Tolerance) -> State? {
+  var concentrations = List.filled(start.size, 0.0), extents = explicit
+  for refinements in 0..=max_refinements {
+    var mismatch = @kinetics.change_from(extents, start.size)
+    add_scaled(edit mismatch, -1.0, concentrations)
+    correction = @factors.solve(mismatch)
+
+    add_scaled(edit concentrations, 1.0, correction)
+    for partial in @partials {
+      extents[partial.reaction] += @weight * partial.value * correction[partial.species]
+    }
+
+    if refinements > 0
+        and tolerance.concentration_error(correction, start, concentrations) <= settled_share {
+      return State { concentrations, extents }
+    }
+  }
+
+  none
+}
+
+fn State.plus(self, increments: [State], weights: [F64]) -> State {
+  var sum = copy self
+  for at, weight in weights {
+    add_scaled(edit sum.concentrations, weight, increments[at].concentrations)
+    add_scaled(edit sum.extents, weight, increments[at].extents)
+  }
+
+  sum
+}
+
+fn add_scaled(edit totals: [F64], scale: F64, values: [F64]) {
+  require totals.size == values.size
+
+  for at, value in values { totals[at] += scale * value }
+}
+
+// Returns the worst of the errors, each measured against the larger of two amounts of its species.
+fn Tolerance.concentration_error(self, errors: [F64], first: [F64], second: [F64]) -> F64 {
+  worst_ratio(errors, at => @absolute + @relative * max(first[at].abs(), second[at].abs()))
+}
+
+// A net rate is the difference of two rates, and no step size removes their rounding.
+const rate_rounding = 1e-13
+
+// `turnover` is what went through each reaction during the step, counting both directions.
+fn Tolerance.extent_error(self, errors: [F64], extents: [F64], turnover: [F64]) -> F64 {
+  worst_ratio(
+    errors,
+    at => @absolute + @relative * extents[at].abs() + rate_rounding * turnover[at],
+  )
+}
+
+fn worst_ratio(errors: [F64], allowance: fn(Size) -> F64) -> F64 {
+  var worst = 0.0
+  for at, error in errors {
+    allowed = allowance(at)
+    if not (error.is_finite() and allowed.is_finite()) { return F64.infinity() }
+    worst = max(worst, error.abs() / allowed)
+  }
+
+  worst
+}

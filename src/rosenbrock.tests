@@ -1,0 +1,48 @@
+import ./arrhenius { RateConstant }
+import ./helpers { network_of, reaction }
+
+const pure = State { concentrations: [1.0, 0.0], extents: [0.0] }
+const heated = RateConstant { value: 0.3, reference_kelvin: 300.0, activation_energy: 4e4 }
+const heating = Ramp { start_kelvin: 300.0, kelvin_per_second: 20.0 }
+
+// Runs 2 A -> B for a second of heating, and compares it with A = 1 / (1 + 2 * integral of k).
+fn error_with(steps: Int) -> F64 {
+  var dimerization = reaction([(2, 0)], [(1, 1)], 0.0)
+  dimerization.forward = heated
+  kinetics = Kinetics(network_of(["C", "C2"], [dimerization]))
+
+  var state = pure
+  for step in 0..steps {
+    ramp = heating.rest_after(F64(step) / F64(steps))
+    trial = attempt(kinetics, state, ramp, 1.0 / F64(steps), Tolerance {}) else panic("unsolved")
+    state = trial.state
+  }
+
+  var simpson = 0.0
+  for at in 0..=1000 {
+    weight = if at == 0 or at == 1000 { 1.0 } else if at % 2 == 1 { 4.0 } else { 2.0 }
+    simpson += weight * heated.at(heating.kelvin_after(F64(at) / 1000.0)) / 3000.0
+  }
+
+  (state.concentrations[0] - 1.0 / (1.0 + 2.0 * simpson)).abs()
+}
+
+test "halving the step divides the error by 16, even on a ramp" {
+  steps = each(16, 32)
+  expect 14.0 < error_with(steps) / error_with(2 * steps) < 18.0
+}
+
+test "a step a trillion times longer than a reaction lands on its equilibrium, and loses nothing" {
+  kinetics = Kinetics(network_of(["C", "C"], [reaction([(1, 0)], [(1, 1)], 3.3e12, 1.1e12)]))
+  trial = attempt(kinetics, pure, heating, 0.7, Tolerance {}) else panic("unsolved")
+  [left, made] = trial.state.concentrations else panic("there are two species")
+  expect (left - 0.25).abs() < 1e-10
+  expect (left + made - 1.0).abs() < 1e-12
+  expect (trial.state.extents[0] - made).abs() < 1e-12
+}
+
+test "the error estimate tells a long step from a short one" {
+  kinetics = Kinetics(network_of(["C", "C"], [reaction([(1, 0)], [(1, 1)], 1.0)]))
+  expect attempt(kinetics, pure, heating, 1.0, Tolerance {}) is some(long) and long.error > 1.0
+  expect attempt(kinetics, pure, heating, 1e-3, Tolerance {}) is some(short) and short.error < 1.0
+}

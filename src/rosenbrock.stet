@@ -91,7 +91,13 @@ pub fn attempt(
 
   // The last stage starts from the answer of order 3, so its increment is also the error estimate.
   last = increments[stages.size - 1]
-  state = reached.plus([last], [1.0])
+  var state = reached.plus([last], [1.0])
+
+  // Below 2e-308 a float loses its digits, until even its sign is noise that no retry would cure.
+  for edit amount in state.concentrations {
+    if amount.abs() < F64.smallest_normal() { amount = 0.0 }
+  }
+
   turnover = kinetics.gross_rates(state.concentrations, ramp.kelvin_after(seconds))
     .map(rate => rate.abs() * seconds)
   error = max(

@@ -1,0 +1,131 @@
+// Runs a batch: chooses each step's size, retries the steps that won't do, and takes the samples.
+
+import ./kinetics { Kinetics }
+import ./network { Network }
+import ./rosenbrock { State, Tolerance, Trial }
+import ./temperature { Program, Ramp }
+
+// `sample_times` are in seconds, and in rising order.
+pub data Batch { network: Network, initial: List<F64>, program: Program, sample_times: List<F64> }
+  where initial.size == network.species.size and initial.all(amount => amount >= 0.0)
+
+pub data Settings { tolerance: Tolerance = Tolerance {}, max_steps: Int = 1_000_000 }
+
+pub data Sample { seconds: F64, kelvin: F64, concentrations: List<F64>, extents: List<F64> }
+
+// How many steps were kept, and how many were retried for each cause.
+pub data Effort { accepted: Int = 0, negative: Int = 0, inaccurate: Int = 0 }
+
+pub data Run { samples: List<Sample>, effort: Effort }
+
+pub type Obstacle = out_of_steps | step_vanished
+pub data Stuck { seconds: F64, obstacle: Obstacle }
+
+// Steps grow quickly, so it costs little to start below the time of any reaction.
+const first_step = 1e-15
+const least_step = 1e-300
+
+spec fn none_negative(concentrations: [F64]) -> Bool {
+  every amount in concentrations { amount >= 0.0 }
+}
+
+// Steps end exactly on each sample time and on each corner of the temperature program. So nothing
+// is interpolated, which could dip below zero, and no short pulse of heat is stepped over.
+pub fn run(batch: Batch, settings: Settings = Settings {}) -> Run {
+  claim if succeeds { result.samples.size == batch.sample_times.size }
+  claim if succeeds {
+    every sample in result.samples { none_negative(sample.concentrations) }
+  }
+
+  kinetics = Kinetics(batch.network)
+  extents = List.filled(batch.network.reactions.size, 0.0)
+  var vessel = Vessel { state: State { concentrations: batch.initial, extents } }
+  var samples = List<Sample>(), now = 0.0
+  for seconds in batch.sample_times {
+    while now < seconds {
+      (ramp, corner) = batch.program.ramp_from(now)
+      until = min(seconds, corner)
+      vessel.advance(kinetics, ramp, now, until, settings)
+      now = until
+    }
+
+    samples.push(Sample {
+      seconds,
+      kelvin: batch.program.kelvin_at(seconds),
+      concentrations: vessel.state.concentrations,
+      extents: vessel.state.extents,
+    })
+  }
+
+  Run { samples, effort: vessel.effort }
+}
+
+type Vessel { state: State, next_step: F64 = first_step, effort: Effort = Effort {} }
+  claim none_negative(@state.concentrations)
+
+fn Vessel.advance(
+  edit self,
+  kinetics: Kinetics,
+  ramp: Ramp,
+  start: F64,
+  end: F64,
+  settings: Settings,
+) {
+  // Time is counted from `start`, so that tiny steps after a jump aren't lost in rounding.
+  length = end - start
+  var elapsed = 0.0
+  while elapsed < length {
+    if @obstacle(settings) is some(obstacle) { fail Stuck { seconds: start + elapsed, obstacle } }
+
+    remaining = length - elapsed
+    step = min(@next_step, remaining)
+    trial = rosenbrock.attempt(kinetics, @state, ramp.rest_after(elapsed), step, settings.tolerance)
+    if @accept_or_shrink(trial, step) {
+      elapsed = if step == remaining { length } else { elapsed + step }
+    }
+  }
+}
+
+fn Vessel.obstacle(self, settings: Settings) -> Obstacle? {
+  tried = @effort.accepted + @effort.negative + @effort.inaccurate
+  if tried >= settings.max_steps { return :out_of_steps }
+  if @next_step < least_step { return :step_vanished }
+  none
+}
+
+// Moves on to the end of a trial step if it's good, and returns whether it was. Either way, it
+// chooses the size of the next one.
+fn Vessel.accept_or_shrink(edit self, take attempted: Trial?, step: F64) -> Bool {
+  claim if old attempted is some(tried) and not none_negative(tried.state.concentrations) {
+    not result
+  }
+
+  claim if not result { identical(@state, old @state) }
+  tested claim if not result and least_step <= step <= F64.max_value() { 0.0 < @next_step < step }
+
+  trial = attempted else {
+    @effort.inaccurate += 1
+    @next_step = step * 0.25
+    return false
+  }
+
+  if not trial.state.concentrations.all(amount => amount >= 0.0) {
+    @effort.negative += 1
+    @next_step = step * 0.25
+    return false
+  }
+
+  if trial.error > 1.0 {
+    @effort.inaccurate += 1
+    @next_step = if trial.error < 10.0 { step * 0.5 } else { step * 0.25 }
+    return false
+  }
+
+  // The error goes as the step's fourth power. A step that was cut short to land on a sample says
+  // nothing against the size that was planned.
+  proposed = step * min(0.9 / trial.error.sqrt().sqrt(), 5.0)
+  @next_step = if step < @next_step { max(proposed, @next_step) } else { proposed }
+  @state = trial.state
+  @effort.accepted += 1
+  true
+}

@@ -1,0 +1,85 @@
+// Chooses the sample at which to stop the batch.
+
+import ./solver { Sample }
+
+pub type Limit = concentration(F64) | percent_of_product(F64)
+
+// Species are given by position. The limit is on the sum of the impurities.
+pub data Goal { product: Size, impurities: List<Size>, limit: Limit }
+
+// Amounts of product this close count as a tie. Otherwise rounding would decide where to stop on a
+// plateau, and might add hours to the batch for nothing.
+const tie_ratio = 0.999_999_999
+
+pub fn Goal.product_in(self, sample: Sample) -> F64 { sample.concentrations[@product] }
+
+pub fn Goal.impurity_in(self, sample: Sample) -> F64 {
+  @impurities.sum(species => sample.concentrations[species])
+}
+
+// Returns the most impurity that a sample may have, in mol/L.
+pub fn Goal.allowance_in(self, sample: Sample) -> F64 {
+  match @limit {
+    :concentration(most) => most
+    :percent_of_product(percent) => percent / 100.0 * @product_in(sample)
+  }
+}
+
+pub fn Goal.allows(self, sample: Sample) -> Bool {
+  claim result == meets_limit(self, sample)
+
+  @impurity_in(sample) <= @allowance_in(sample)
+}
+
+spec fn amount(sample: Sample, species: Size) -> F64 {
+  sample.concentrations.get(species) else F64.nan()
+}
+
+spec fn meets_limit(goal: Goal, sample: Sample) -> Bool {
+  impurity = goal.impurities.sum(species => amount(sample, species))
+  match goal.limit {
+    :concentration(most) => impurity <= most
+    :percent_of_product(percent) => impurity <= percent / 100.0 * amount(sample, goal.product)
+  }
+}
+
+// Returns the position of the sample with the most product within the limit, and of those that tie,
+// the earliest.
+pub fn best_stop(samples: [Sample], goal: Goal) -> Size? {
+  require every sample in samples { goal.product_in(sample) >= 0.0 }
+  claim if result is some(at) { at < samples.size and meets_limit(goal, samples[at]) }
+  claim if result is none {
+    every sample in samples { not meets_limit(goal, sample) }
+  }
+
+  claim if result is some(at) {
+    every sample in samples {
+      if meets_limit(goal, sample) {
+        amount(sample, goal.product) * 0.999_999_999 <= amount(samples[at], goal.product)
+      }
+    }
+  }
+
+  // Going backward, a sample takes over unless a later one has clearly more product.
+  var best: Size? = none, to_match = 0.0
+  for at, sample in reverse samples {
+    invariant if best is some(chosen) {
+      chosen < samples.size
+        and meets_limit(goal, samples[chosen])
+        and to_match <= amount(samples[chosen], goal.product)
+    } else {
+      to_match == 0.0 and every later in samples[at..] { not meets_limit(goal, later) }
+    }
+
+    invariant every later in samples[at..] {
+      if meets_limit(goal, later) { amount(later, goal.product) * tie_ratio <= to_match }
+    }
+
+    product = goal.product_in(sample)
+    if not goal.allows(sample) or product < to_match { continue }
+    best = at
+    if product * tie_ratio > to_match { to_match = product * tie_ratio }
+  }
+
+  best
+}

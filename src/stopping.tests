@@ -1,0 +1,45 @@
+// Each row is the product and two impurities.
+fn stop_among(rows: [[F64; 3]], limit: Limit) -> Size? {
+  samples = rows.map(row => Sample {
+    seconds: 0.0,
+    kelvin: 300.0,
+    concentrations: copy row[..],
+    extents: [],
+  })
+
+  best_stop(samples, Goal { product: 0, impurities: [1, 2], limit })
+}
+
+test "the limit is on the sum, and may be met exactly" {
+  rows = [[0.0, 0.0, 0.0], [4.0, 0.5, 0.5], [8.0, 1.0, 2.0], [6.0, 3.0, 3.0]]
+  expect stop_among(rows, :concentration(0.9)) == 0
+  expect stop_among(rows, :concentration(1.0)) == 1
+  expect stop_among(rows, :concentration(99.0)) == 2
+  expect stop_among(rows, :percent_of_product(24.0)) == 0
+  expect stop_among(rows, :percent_of_product(25.0)) == 1
+}
+
+test "a batch can come back within the limit" {
+  expect stop_among([[1.0, 0.0, 0.0], [2.0, 5.0, 0.0], [3.0, 0.1, 0.0]], :concentration(1.0)) == 2
+}
+
+test "there's no stop if no sample meets the limit" {
+  expect stop_among([[1.0, 1.000000000000001, 0.0]], :concentration(1.0)) is none
+  expect stop_among([[0.0, 1e-30, 0.0]], :percent_of_product(50.0)) is none
+  expect stop_among([], :concentration(1.0)) is none
+}
+
+test "a plateau stops at its start, but near ties don't add up" {
+  expect stop_among([[1.0, 0.0, 0.0], [1.0 + 1e-15, 0.0, 0.0]], :concentration(1.0)) == 0
+  creeping = [[1.0, 0.0, 0.0], [1.0 + 7e-10, 0.0, 0.0], [1.0 + 14e-10, 0.0, 0.0]]
+  expect stop_among(creeping, :concentration(1.0)) == 1
+}
+
+test "the stop matches a search in whole numbers" (rows: List<(u8, u8, u8)>, limit: u8) {
+  most = rows.filter(row => Int(row.1) + row.2 <= limit).map(row => row.0).max()
+  wanted = rows.find_where(row => Int(row.1) + row.2 <= limit and most == row.0)
+  expect stop_among(
+    rows.map(row => [F64(row.0), F64(row.1), F64(row.2)]),
+    :concentration(F64(limit)),
+  ) == wanted
+}

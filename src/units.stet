@@ -6,13 +6,13 @@ pub data Mistake { message: Text }
 
 pub const zero_celsius = 273.15
 
-table TimeUnit | seconds: F64 {
-  ns           | 1e-9
-  us           | 1e-6
-  ms           | 1e-3
-  s            | 1.0
-  min          | 60.0
-  h            | 3600.0
+pub table TimeUnit | seconds: F64 {
+  ns               | 1e-9
+  us               | 1e-6
+  ms               | 1e-3
+  s                | 1.0
+  min              | 60.0
+  h                | 3600.0
 }
 
 pub fn mistake(take message: Text) -> Mistake { Mistake { message } }

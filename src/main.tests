@@ -1,0 +1,91 @@
+import server/scenarios { CommandResult, run_command }
+
+// A = exp(-2t), B = 2 (exp(-t) - exp(-2t)) and C = (1 - exp(-t))^2.
+const series = """
+  species A C4H8 1 mol/L
+  species B C4H8
+  species C C4H8
+  reaction make: A -> B; k 2
+  reaction spoil: B -> C; k 1
+  temperature 25 C at 0 s
+  sample every 0.25 s until 1 s
+  product B
+  """
+
+fn run_with(lines: Str, arguments: Str = "-") -> CommandResult {
+  run_command(arguments, input: "{series}\n{lines}")
+}
+
+fn with_tool(scene: fn()) {
+  files: [(Str, [u8])] = [("binary", [255])]
+  scenarios.run(main, autostart: false, files: files, scene)
+}
+
+test "the report has the curves, the extents and the stop" with scenarios {
+  with_tool(() => {
+    outcome = run_with("limit C <= 0.2 mol/L")
+    expect outcome.exit_code == 0 and outcome.stderr == ""
+    sections = outcome.stdout.split_text("\n\n").map(section => "{section}")
+    expect sections[0] == """
+      Concentrations (mol/L)
+      time/s   T/C         A         B          C  limit
+           0  25.0         1         0          0  ok
+        0.25  25.0  0.606531   0.34454  0.0489291  ok
+         0.5  25.0  0.367879  0.477302   0.154818  ok <- stop
+        0.75  25.0   0.22313  0.498473   0.278397  over
+           1  25.0  0.135335  0.465088   0.399576  over
+      """
+    expect sections.has("""
+      Material through each reaction (mol/L)
+      reaction  by 0.5 s    by 1 s
+      make      0.632121  0.864665
+      spoil     0.154818  0.399576
+      """)
+    expect sections.last() == """
+      Best stop: 0.5 s, with 0.477302 mol/L of B.
+      The impurity is then 0.154818 mol/L, which meets C <= 0.2 mol/L.
+
+      """
+  })
+}
+
+test "the advice follows the limit" with scenarios {
+  with_tool(() => {
+    expect run_with("limit C <= 9 mol/L").stdout.contains("Best stop: 0.75 s,")
+    expect run_with("limit C <= 15% of product").stdout.contains("Best stop: 0.25 s,")
+    expect run_with("limit C <= 0 mol/L").stdout.contains("That's the start")
+    expect run_with("limit A <= 0.2 mol/L").stdout.contains("That's the last sample")
+
+    hopeless = run_with("limit A + C <= 0.5 mol/L")
+    expect hopeless.exit_code == 0 and not hopeless.stdout.contains("stop")
+    expect hopeless.stdout.ends_with(
+      "No sampled time meets the impurity limit, A + C <= 0.5 mol/L.\n"
+    )
+  })
+}
+
+test "a refused recipe prints no results" with scenarios {
+  with_tool(() => {
+    expect run_with("reaction grow: A -> 2 B; k 1") == CommandResult {
+      exit_code: 1,
+      stderr: "stiff-batch: line 9: 'grow' doesn't balance: the count of C is 4 on the left and 8 on the right\n",
+    }
+
+    expect run_command("binary")
+      == CommandResult { exit_code: 1, stderr: "stiff-batch: the recipe isn't UTF-8 text\n" }
+  })
+}
+
+test "a bad command line exits with 2, and a solver that gives up with 3" with scenarios {
+  with_tool(() => {
+    for arguments in ["", "missing", "- --rtol 0", "- --atol 0", "- --max-steps 0"] {
+      expect run_command(arguments).exit_code == 2
+    }
+
+    short = run_with("limit C <= 1 mol/L", "- --max-steps 10")
+    expect short.exit_code == 3 and short.stdout == "" and short.stderr.contains("out of steps")
+
+    overflow = run_with("limit C <= 1 mol/L\nreaction r: A -> B; k 1 at 1 K Ea 900 kJ/mol")
+    expect overflow.exit_code == 3 and overflow.stderr.contains("too large to compute")
+  })
+}

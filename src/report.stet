@@ -1,0 +1,107 @@
+// Lays out the results of a run for a person to read.
+
+import printf
+import unicode
+import ./recipe { Recipe }
+import ./solver { Run, Sample }
+import ./stopping
+import ./units { TimeUnit }
+
+// `resolution` is the solver's absolute tolerance, below which an amount's digits mean nothing.
+pub type Report { recipe: Recipe, run: Run, stop: Size?, resolution: F64 }
+
+pub fn Report.new(take recipe: Recipe, take run: Run, resolution: F64) -> Report {
+  stop = stopping.best_stop(run.samples, recipe.goal)
+  Report { recipe, run, stop, resolution }
+}
+
+pub fn Report.as_text(self) -> Text {
+  [@concentration_table(), @extent_table(), @effort_line(), @advice()].join("\n")
+}
+
+fn Report.concentration_table(self) -> Text {
+  var heading: List<Text> = ["time/{@time_unit().name}", "T/C"]
+  for species in @recipe.batch.network.species { heading.push(species.name) }
+  alignments = List.filled(heading.size, unicode.Align.right)
+  heading.push("limit")
+
+  var rows: List<List<Text>> = [heading]
+  for at, sample in @run.samples {
+    var row: List<Text> = [@time_number(sample), (sample.kelvin - units.zero_celsius).to_fixed(1)]
+    for amount in sample.concentrations { row.push(@amount(amount)) }
+    row.push(
+      if @stop == at { "ok <- stop" } else if @recipe.goal.allows(sample) { "ok" } else { "over" }
+    )
+    rows.push(row)
+  }
+
+  "Concentrations (mol/L)\n{unicode.format_table(rows, alignments)}"
+}
+
+fn Report.extent_table(self) -> Text {
+  last = @run.samples.size - 1
+  var shown: List<Sample> = [@run.samples[last]]
+  if @stop is some(at) and at != last { shown.insert(0, @run.samples[at]) }
+
+  var heading: List<Text> = ["reaction"]
+  for sample in shown { heading.push("by {@time(sample)}") }
+
+  var rows: List<List<Text>> = [heading]
+  for at, reaction in @recipe.batch.network.reactions {
+    var row: List<Text> = [
+      if reaction.backward is none { reaction.name } else { "{reaction.name} (net)" },
+    ]
+    for sample in shown { row.push(@amount(sample.extents[at])) }
+    rows.push(row)
+  }
+
+  "Material through each reaction (mol/L)\n{unicode.format_table(rows, [:left, :right, :right])}"
+}
+
+fn Report.effort_line(self) -> Text {
+  effort = @run.effort
+  "Solver steps: {effort.accepted} kept, {effort.inaccurate} retried for accuracy, "
+    + "{effort.negative} retried to avoid a negative concentration.\n"
+}
+
+// Says when to stop the batch, or that no sampled time will do.
+pub fn Report.advice(self) -> Text {
+  at = @stop else return "No sampled time meets the impurity limit, {@limit()}.\n"
+  goal = @recipe.goal
+  sample = @run.samples[at]
+  var text = "Best stop: {@time(sample)}, with {@amount(goal.product_in(sample))} mol/L of {@name(goal.product)}.\n"
+  text += "The impurity is then {@amount(goal.impurity_in(sample))} mol/L, which meets {@limit()}.\n"
+  if at == 0 {
+    text += "That's the start: no later sample within the limit has more product.\n"
+  } else if at == @run.samples.size - 1 {
+    text += "That's the last sample, so a longer batch may give more.\n"
+  }
+
+  text
+}
+
+fn Report.limit(self) -> Text {
+  names = @recipe.goal.impurities.map(species => @name(species)).join(" + ")
+  match @recipe.goal.limit {
+    :concentration(most) => "{names} <= {most} mol/L"
+    :percent_of_product(percent) => "{names} <= {percent}% of product"
+  }
+}
+
+fn Report.name(self, species: Size) -> Text { @recipe.batch.network.species[species].name }
+
+fn Report.amount(self, value: F64) -> Text {
+  if 0.0 < value.abs() < @resolution { "trace" } else { printf.format_double(value, 'g', 6) }
+}
+
+// One unit serves the whole report, and suits the length of the batch.
+fn Report.time_unit(self) -> TimeUnit {
+  length = @run.samples[@run.samples.size - 1].seconds
+  if length <= 600.0 { :s } else if length <= 12.0 * 3600.0 { :min } else { :h }
+}
+
+fn Report.time_number(self, sample: Sample) -> Text {
+  printf.format_double(sample.seconds / @time_unit().seconds, 'g', 10)
+}
+
+fn Report.time(self, sample: Sample) -> Text { "{@time_number(sample)} {@time_unit().name}" }

@@ -1,4 +1,4 @@
-// stiff-batch RECIPE
+// stiff-batch [--csv] RECIPE
 //
 // Only this module reads or prints anything.
 
@@ -13,6 +13,7 @@ import ./solver { Settings, Stuck }
 // Simulates a stirred batch, and finds the stop with the most product within an impurity limit.
 data Options {
   recipe: cli.FileOrDash,            // the recipe's file, or - for standard input
+  csv: Bool,                         // print CSV, with the advice on standard error
   rtol: RelativeError = 1e-8,        // the relative error allowed in each step
   atol: AbsoluteError = 1e-20,       // the smallest concentration that matters, in mol/L
   max_steps: StepCount = 1_000_000,  // give up after this many steps
@@ -55,6 +56,8 @@ fn main() -> u8 {
     }
   }
 
-  io.write_stdout(results.as_text()) catch e { return io.report(2, "stiff-batch: {e}") }
+  output = if options.csv { results.as_csv() } else { results.as_text() }
+  io.write_stdout(output) catch e { return io.report(2, "stiff-batch: {e}") }
+  if options.csv { io.print_error(results.advice().trim_end()) }
   0
 }

@@ -64,6 +64,21 @@ test "the advice follows the limit" with scenarios {
   })
 }
 
+test "--csv has a row for each sample, and keeps the advice apart" with scenarios {
+  with_tool(() => {
+    outcome = run_with("limit C <= 0.2 mol/L\nspecies 1,4-dioxane C4H8O2 9 mol/L", "- --csv")
+    rows = outcome.stdout.lines()
+    expect rows.size == 6
+    expect rows[0]
+      == `time_s,temperature_K,c:A,c:B,c:C,"c:1,4-dioxane",`
+        + "through:make,through:spoil,within_limit,best_stop"
+    expect rows[1] == "0,298.15,1,0,0,9,0,0,true,false"
+    expect rows[3].starts_with("0.5,298.15,0.3678794") and rows[3].ends_with(",true,true")
+    expect rows[4].ends_with(",false,false")
+    expect outcome.stderr.starts_with("Best stop: 0.5 s,") and outcome.stderr.ends_with("mol/L.\n")
+  })
+}
+
 test "a refused recipe prints no results" with scenarios {
   with_tool(() => {
     expect run_with("reaction grow: A -> 2 B; k 1") == CommandResult {

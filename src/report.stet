@@ -1,5 +1,6 @@
-// Lays out the results of a run for a person to read.
+// Lays out the results of a run for a person to read, or as CSV.
 
+import csv
 import printf
 import unicode
 import ./recipe { Recipe }
@@ -62,6 +63,25 @@ fn Report.effort_line(self) -> Text {
   effort = @run.effort
   "Solver steps: {effort.accepted} kept, {effort.inaccurate} retried for accuracy, "
     + "{effort.negative} retried to avoid a negative concentration.\n"
+}
+
+// Returns a row for each sample, with every digit that the solver has.
+pub fn Report.as_csv(self) -> Text {
+  var heading: List<Text> = ["time_s", "temperature_K"]
+  for species in @recipe.batch.network.species { heading.push("c:{species.name}") }
+  for reaction in @recipe.batch.network.reactions { heading.push("through:{reaction.name}") }
+  heading += ["within_limit", "best_stop"]
+
+  var text = ""
+  csv.add_exact_row(edit text, heading, ',', :lf)
+  for at, sample in @run.samples {
+    var row: List<Text> = ["{sample.seconds}", "{sample.kelvin}"]
+    for amount in sample.concentrations + sample.extents { row.push("{amount}") }
+    row += ["{@recipe.goal.allows(sample)}", "{@stop == at}"]
+    csv.add_exact_row(edit text, row, ',', :lf)
+  }
+
+  text
 }
 
 // Says when to stop the batch, or that no sampled time will do.

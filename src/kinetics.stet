@@ -2,6 +2,7 @@
 // Concentrations are in mol/L, and rates in mol/(L s).
 
 import ./arrhenius { RateConstant }
+import ./linear { Pattern }
 import ./network { Network, Reaction, Term }
 
 // One direction of a reaction. `sign` is 1 for the forward one, and -1 for the backward one.
@@ -13,6 +14,7 @@ pub data Change { species: Size, moles: F64 }
 pub type Kinetics {
   directions: List<Direction>,
   pub readonly changes: List<List<Change>>,  // by reaction
+  pub readonly pattern: Pattern,             // where the Jacobian can be nonzero
 }
 
 // The derivative of a reaction's rate by a concentration. Entries for the same pair add up.
@@ -35,7 +37,15 @@ pub fn Kinetics.new(network: Network) -> Kinetics {
     }
   }
 
-  Kinetics { directions, changes: network.reactions.map(net_changes) }
+  changes = network.reactions.map(net_changes)
+  var places = List<(Size, Size)>()
+  for direction in directions {
+    for term in direction.reactants {
+      for change in changes[direction.reaction] { places.push((change.species, term.species)) }
+    }
+  }
+
+  Kinetics { directions, changes, pattern: Pattern(network.species.size, places) }
 }
 
 // A catalyst is left out, so that rounding can't change how much of it there is.

@@ -83,6 +83,7 @@ fn Draft.add_reaction(edit self, words: [Str]) {
     fail mistake("there's already a reaction named '{reaction.name}'")
   }
 
+  // allow(slow-guard): it only looks at this reaction's few terms.
   @network.add(reaction) catch e {
     fail mistake("'{reaction.name}' doesn't balance: {describe(e)}")
   }

@@ -2,7 +2,7 @@
 // See Hairer and Wanner, "Solving Ordinary Differential Equations II", sections IV.7 and VI.4.
 
 import ./kinetics { Kinetics, Partial }
-import ./linear
+import ./linear { Entry }
 import ./temperature { Ramp }
 
 // Both are in mol/L. An extent is how much has passed through a reaction.
@@ -71,7 +71,7 @@ pub fn attempt(
     kinetics,
     partials: derivatives.by_concentration,
     weight,
-    factors: try linear.factor(matrix),
+    factors: try kinetics.pattern.factor(matrix),
   }
 
   var increments = List<State>(), reached = copy start
@@ -114,12 +114,13 @@ fn step_matrix(
   partials: [Partial],
   weight: F64,
   size: Size,
-) -> List<List<F64>> {
-  var rows = List.filled(size, List.filled(size, 0.0))
-  for at in 0..size { rows[at][at] = 1.0 }
+) -> List<List<Entry>> {
+  var rows = List.filled(size, List<Entry>())
+  for at in 0..size { rows[at].push(Entry { column: at, value: 1.0 }) }
   for partial in partials {
     for change in kinetics.changes[partial.reaction] {
-      rows[change.species][partial.species] -= weight * change.moles * partial.value
+      value = -weight * change.moles * partial.value
+      rows[change.species].push(Entry { column: partial.species, value })
     }
   }
 

@@ -9,6 +9,17 @@
 1. A reaction whose atoms or charges don't balance exactly is refused, and one that balances isn't refused as unbalanced.
 2. No concentration is ever negative. A step that would make one so is retried smaller.
 3. The suggested stop meets the impurity limit. The report says that no sampled time does only when that's so.
-4. No other sampled time within the limit gives more product than the suggested stop.
+4. No other sampled time within the limit gives more product than the suggested stop, ties apart.
 5. The books add up: each species changes by what passed through its reactions, so no atom appears or vanishes.
 6. The curves follow the rate laws and the temperature program, even when some reactions are millions of times faster than others.
+
+## Other rules that a user would notice
+- Amounts of product within a part in a billion are a tie, and the earliest wins. So a plateau stops at its start.
+- A sample exactly at the limit meets it. The limit is tested before amounts are rounded for printing, and only at that sample, so a batch may go over and come back.
+- A concentration within 2e-308 mol/L of zero, where floats underflow, is zero. Nothing else is ever rounded up to zero.
+- `sample every … until` samples its end too, even when that isn't a multiple of the gap.
+- A sample at a jump in temperature shows the temperature after it.
+- A `sample every` line that would bring the samples above `--max-steps` is refused, since each needs a step.
+- Coefficients are whole numbers up to 65,535, and a formula's counts and charge fit in 32 bits. A count can't begin with 0, so `C02` is refused.
+- The vessel is closed and its volume is constant. Heats of reaction don't change its temperature.
+- A run that the solver gives up on prints no results.

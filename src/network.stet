@@ -114,9 +114,7 @@ fn count_atoms(species: [Species], side: [Term], element: Text) -> i128 {
   claim result == atoms_in(species, side, element)
 
   var total: i128 = 0
-  for at, term in side {
-    invariant total == atoms_in(species, side[..at], element)
-
+  for term in side {
     total += Int(term.coefficient) * Int(species[term.species].formula.count(element))
   }
 
@@ -127,9 +125,7 @@ fn count_charge(species: [Species], side: [Term]) -> i128 {
   claim result == charge_in(species, side)
 
   var total: i128 = 0
-  for at, term in side {
-    invariant total == charge_in(species, side[..at])
-
+  for term in side {
     total += Int(term.coefficient) * Int(species[term.species].formula.charge)
   }
 

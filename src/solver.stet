@@ -71,10 +71,24 @@ fn Vessel.advance(
   end: F64,
   settings: Settings,
 ) {
+  // After a step is refused, the next try is shorter, and starts from the same state.
+  claim before rosenbrock.attempt(_, state, _, retry, _) {
+    if last Vessel.accept_or_shrink(vessel, _, refused) returned false {
+      retry < refused and identical(state, vessel.state)
+    }
+  }
+
+  // A refused step is never skipped.
+  claim if succeeds { not (last Vessel.accept_or_shrink returned false) }
+
   // Time is counted from `start`, so that tiny steps after a jump aren't lost in rounding.
   length = end - start
   var elapsed = 0.0
   while elapsed < length {
+    invariant if last Vessel.accept_or_shrink(vessel, _, refused) returned false {
+      (@next_step < refused or @next_step == 0.0) and identical(@state, vessel.state)
+    }
+
     if @obstacle(settings) is some(obstacle) { fail Stuck { seconds: start + elapsed, obstacle } }
 
     remaining = length - elapsed
@@ -101,23 +115,28 @@ fn Vessel.accept_or_shrink(edit self, take attempted: Trial?, step: F64) -> Bool
   }
 
   claim if not result { identical(@state, old @state) }
-  tested claim if not result and least_step <= step <= F64.max_value() { 0.0 < @next_step < step }
+  claim if not result {
+    if step >= least_step { 0.0 < @next_step < step } else { @next_step == 0.0 }
+  }
+
+  // Only a step that was already next to nothing can shrink so far that the solver gives up.
+  claim if not result and step >= 1e-299 { @next_step >= least_step }
 
   trial = attempted else {
     @effort.inaccurate += 1
-    @next_step = step * 0.25
+    @next_step = halve(step, 2)
     return false
   }
 
   if not trial.state.concentrations.all(amount => amount >= 0.0) {
     @effort.negative += 1
-    @next_step = step * 0.25
+    @next_step = halve(step, 2)
     return false
   }
 
   if trial.error > 1.0 {
     @effort.inaccurate += 1
-    @next_step = if trial.error < 10.0 { step * 0.5 } else { step * 0.25 }
+    @next_step = if trial.error < 10.0 { halve(step, 1) } else { halve(step, 2) }
     return false
   }
 
@@ -128,4 +147,13 @@ fn Vessel.accept_or_shrink(edit self, take attempted: Trial?, step: F64) -> Bool
   @state = trial.state
   @effort.accepted += 1
   true
+}
+
+// This lowers the float's exponent, since the prover can't follow a product at every size.
+fn halve(step: F64, times: u64) -> F64 {
+  require 1 <= times <= 2
+  claim if step >= least_step { 0.0 < result < step } else { result == 0.0 }
+  claim if step >= 1e-299 { result >= least_step }
+
+  if step >= least_step { F64.from_bits(step.bits() - (times << 52)) } else { 0.0 }
 }

@@ -87,6 +87,11 @@ test "a step that would overdraw a reagent is retried smaller" {
   expect is_close(solved.samples[0].concentrations[3], 0.5)
 }
 
+test "halving a step is exact at every size" {
+  step = each(1.0, 1.7) * 10.0.pow(F64(each(-299, -15, 0, 3, 308)))
+  expect halve(step, 1) == step / 2.0 and halve(step, 2) == step / 4.0
+}
+
 test "a run that can't finish says why" {
   network = network_of(["C", "C2"], [reaction([(2, 0)], [(1, 1)], 1.0)])
   expect run(held(network, [1.0, 0.0], [9.0]), Settings { max_steps: 5 }) fails Stuck {

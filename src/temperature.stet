@@ -4,6 +4,10 @@
 pub data Point { seconds: F64, kelvin: F64 }
 
 pub type Program { pub readonly points: List<Point> } where points.size > 0
+  claim @points[0].seconds == 0.0
+  claim every later in 0..@points.size {
+    every earlier in 0..later { @points[earlier].seconds <= @points[later].seconds }
+  }
 
 pub data OutOfOrder {}
 
@@ -21,13 +25,20 @@ pub fn Program.new(start_kelvin: F64) -> Program {
 }
 
 pub fn Program.add(edit self, point: Point) {
-  if point.seconds < @points[@points.size - 1].seconds { fail OutOfOrder {} }
+  claim succeeds == every earlier in old @points { earlier.seconds <= point.seconds }
+  claim identical(@points, if succeeds { old @points + [point] } else { old @points })
+
+  if not (point.seconds >= @points[@points.size - 1].seconds) { fail OutOfOrder {} }
   @points.push(point)
 }
 
 // Returns the ramp that runs on from a time, and the time at which it ends.
 pub fn Program.ramp_from(self, seconds: F64) -> (Ramp, F64) {
   require seconds >= 0.0
+
+  // A ramp always leads forward, and never runs past a point.
+  claim if seconds < F64.infinity() { seconds < result.1 }
+  claim every point in @points { not (seconds < point.seconds < result.1) }
 
   passed = @points.partition_point(point => point.seconds <= seconds)
   last = @points[passed - 1]

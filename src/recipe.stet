@@ -3,6 +3,7 @@
 import ./equation { find_species }
 import ./formula
 import ./network { Imbalance, Network, Species }
+import ./schedule { Schedule }
 import ./solver { Batch }
 import ./stopping { Goal, Limit }
 import ./temperature { Point, Program }
@@ -169,11 +170,9 @@ fn Draft.finish(self) -> Recipe {
     fail Refusal { message: "the product can't also be an impurity" }
   }
 
-  var sample_times = @sample_times + [0.0]
-  sample_times.sort_by(seconds => seconds)
-  sample_times.dedup()
+  schedule = Schedule(@sample_times + [0.0])
   Recipe {
-    batch: Batch { network: @network, initial: @initial, program, sample_times },
+    batch: Batch { network: @network, initial: @initial, program, schedule },
     goal: Goal { product, impurities: @impurities, limit },
   }
 }

@@ -25,7 +25,7 @@ test "a recipe is read in any order, with comments and either line ending" {
 
 test "sample times are merged, and include the start and the end" {
   recipe = parse(with_line("sample at 300 ms\nsample at 1 us\nsample at 0 h"), 1000)
-  expect recipe.batch.sample_times == [0.0, 1e-6, 0.1, 0.2, 0.3, 0.35]
+  expect recipe.batch.schedule.times == [0.0, 1e-6, 0.1, 0.2, 0.3, 0.35]
 }
 
 test "an unbalanced reaction is refused at its line" {

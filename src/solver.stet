@@ -3,10 +3,10 @@
 import ./kinetics { Kinetics }
 import ./network { Network }
 import ./rosenbrock { State, Tolerance, Trial }
+import ./schedule { Schedule }
 import ./temperature { Program, Ramp }
 
-// `sample_times` are in seconds, and in rising order.
-pub data Batch { network: Network, initial: List<F64>, program: Program, sample_times: List<F64> }
+pub data Batch { network: Network, initial: List<F64>, program: Program, schedule: Schedule }
   where initial.size == network.species.size and initial.all(amount => amount >= 0.0)
 
 pub data Settings { tolerance: Tolerance = Tolerance {}, max_steps: Int = 1_000_000 }
@@ -32,26 +32,41 @@ spec fn none_negative(concentrations: [F64]) -> Bool {
 // Steps end exactly on each sample time and on each corner of the temperature program. So nothing
 // is interpolated, which could dip below zero, and no short pulse of heat is stepped over.
 pub fn run(batch: Batch, settings: Settings = Settings {}) -> Run {
-  claim if succeeds { result.samples.size == batch.sample_times.size }
+  claim if succeeds { result.samples.size == batch.schedule.times.size }
   claim if succeeds {
     every sample in result.samples { none_negative(sample.concentrations) }
+  }
+
+  claim if succeeds {
+    every at, sample in result.samples { sample.seconds == batch.schedule.times[at] }
+  }
+
+  // Each stretch leads forward, and has no corner of the temperature program inside it.
+  claim before Vessel.advance(stirred, _, _, end, _) {
+    stirred.seconds < end
+      and every point in batch.program.points { not (stirred.seconds < point.seconds < end) }
   }
 
   kinetics = Kinetics(batch.network)
   extents = List.filled(batch.network.reactions.size, 0.0)
   var vessel = Vessel { state: State { concentrations: batch.initial, extents } }
-  var samples = List<Sample>(), now = 0.0
-  for seconds in batch.sample_times {
-    while now < seconds {
-      (ramp, corner) = batch.program.ramp_from(now)
-      until = min(seconds, corner)
-      vessel.advance(kinetics, ramp, now, until, settings)
-      now = until
+  var samples = List<Sample>()
+  for at, seconds in batch.schedule.times {
+    invariant samples.size == at
+    invariant every taken, sample in samples { sample.seconds == batch.schedule.times[taken] }
+    invariant vessel.seconds == if at == 0 { 0.0 } else { batch.schedule.times[at - 1] }
+
+    while vessel.seconds < seconds {
+      invariant vessel.seconds <= seconds
+
+      (ramp, corner) = batch.program.ramp_from(vessel.seconds)
+      vessel.advance(kinetics, ramp, min(seconds, corner), settings)
     }
 
+    // The time is read from the vessel, so that the claim is about where it really got to.
     samples.push(Sample {
-      seconds,
-      kelvin: batch.program.kelvin_at(seconds),
+      seconds: vessel.seconds,
+      kelvin: batch.program.kelvin_at(vessel.seconds),
       concentrations: vessel.state.concentrations,
       extents: vessel.state.extents,
     })
@@ -60,17 +75,17 @@ pub fn run(batch: Batch, settings: Settings = Settings {}) -> Run {
   Run { samples, effort: vessel.effort }
 }
 
-type Vessel { state: State, next_step: F64 = first_step, effort: Effort = Effort {} }
+type Vessel {
+  state: State,
+  seconds: F64 = 0.0,
+  next_step: F64 = first_step,
+  effort: Effort = Effort {},
+}
   claim none_negative(@state.concentrations)
 
-fn Vessel.advance(
-  edit self,
-  kinetics: Kinetics,
-  ramp: Ramp,
-  start: F64,
-  end: F64,
-  settings: Settings,
-) {
+fn Vessel.advance(edit self, kinetics: Kinetics, ramp: Ramp, end: F64, settings: Settings) {
+  claim if succeeds { identical(@seconds, end) }
+
   // After a step is refused, the next try is shorter, and starts from the same state.
   claim before rosenbrock.attempt(_, state, _, retry, _) {
     if last Vessel.accept_or_shrink(vessel, _, refused) returned false {
@@ -82,6 +97,7 @@ fn Vessel.advance(
   claim if succeeds { not (last Vessel.accept_or_shrink returned false) }
 
   // Time is counted from `start`, so that tiny steps after a jump aren't lost in rounding.
+  start = @seconds
   length = end - start
   var elapsed = 0.0
   while elapsed < length {
@@ -98,6 +114,8 @@ fn Vessel.advance(
       elapsed = if step == remaining { length } else { elapsed + step }
     }
   }
+
+  @seconds = end
 }
 
 fn Vessel.obstacle(self, settings: Settings) -> Obstacle? {

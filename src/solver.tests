@@ -5,7 +5,7 @@ import ./network { Reaction }
 import ./temperature { Point }
 
 fn held(network: Network, initial: [F64], sample_times: [F64]) -> Batch {
-  Batch { network, initial, program: Program(300.0), sample_times }
+  Batch { network, initial, program: Program(300.0), schedule: Schedule(sample_times) }
 }
 
 fn is_close(found: F64, wanted: F64) -> Bool { (found - wanted).abs() <= 2e-7 * wanted.abs() }

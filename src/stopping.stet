@@ -43,6 +43,14 @@ spec fn meets_limit(goal: Goal, sample: Sample) -> Bool {
   }
 }
 
+// Whether some sample within the limit has more product than this one, by more than a tie.
+spec fn is_beaten(goal: Goal, sample: Sample, samples: [Sample]) -> Bool {
+  any other in samples {
+    meets_limit(goal, other)
+      and amount(sample, goal.product) < amount(other, goal.product) * 0.999_999_999
+  }
+}
+
 // Returns the position of the sample with the most product within the limit, and of those that tie,
 // the earliest.
 pub fn best_stop(samples: [Sample], goal: Goal) -> Size? {
@@ -60,6 +68,13 @@ pub fn best_stop(samples: [Sample], goal: Goal) -> Size? {
     }
   }
 
+  // The batch never runs on for nothing: no earlier sample within the limit ties with the best.
+  claim if result is some(at) {
+    every earlier in 0..at {
+      if meets_limit(goal, samples[earlier]) { is_beaten(goal, samples[earlier], samples) }
+    }
+  }
+
   // Going backward, a sample takes over unless a later one has clearly more product.
   var best: Size? = none, to_match = 0.0
   for at, sample in reverse samples {
@@ -73,6 +88,16 @@ pub fn best_stop(samples: [Sample], goal: Goal) -> Size? {
 
     invariant every later in samples[at..] {
       if meets_limit(goal, later) { amount(later, goal.product) * tie_ratio <= to_match }
+    }
+
+    invariant to_match == 0.0 or any other in samples {
+      meets_limit(goal, other) and to_match <= amount(other, goal.product) * tie_ratio
+    }
+
+    invariant if best is some(chosen) {
+      every passed in at..chosen {
+        if meets_limit(goal, samples[passed]) { is_beaten(goal, samples[passed], samples) }
+      }
     }
 
     product = goal.product_in(sample)

@@ -15,7 +15,7 @@
 
 ## Other rules that a user would notice
 - Amounts of product within a part in a billion are a tie, and the earliest wins. So a plateau stops at its start.
-- A sample exactly at the limit meets it. The limit is tested before amounts are rounded for printing, and only at that sample, so a batch may go over and come back.
+- A sample exactly at the limit meets it, as 0.1 + 0.2 meets 0.3, whatever floats would make of the sum. The limit is tested before amounts are rounded for printing, and only at that sample, so a batch may go over and come back.
 - A concentration within 2e-308 mol/L of zero, where floats underflow, is zero. Nothing else is ever rounded up to zero.
 - `sample every … until` samples its end too, even when that isn't a multiple of the gap.
 - A sample at a jump in temperature shows the temperature after it.

@@ -1,5 +1,6 @@
 // Chooses the sample at which to stop the batch.
 
+import big
 import ./solver { Sample }
 
 pub type Limit = concentration(F64) | percent_of_product(F64)
@@ -28,7 +29,33 @@ pub fn Goal.allowance_in(self, sample: Sample) -> F64 {
 pub fn Goal.allows(self, sample: Sample) -> Bool {
   claim result == meets_limit(self, sample)
 
-  @impurity_in(sample) <= @allowance_in(sample)
+  impurity = @impurity_in(sample)
+  allowance = @allowance_in(sample)
+  if impurity <= allowance { return true }
+
+  // In floats, 0.1 + 0.2 is over 0.3. So a miss that rounding could explain is settled exactly.
+  impurity <= allowance * 1.000_000_000_001 and @allows_in_decimals(sample)
+}
+
+fn Goal.allows_in_decimals(self, sample: Sample) -> Bool {
+  var impurity = big.Integer.from_int(0)
+  for species in @impurities {
+    impurity = impurity.add(exact(sample.concentrations[species]))
+  }
+
+  order = match @limit {
+    :concentration(most) => impurity.compare(exact(most))
+    :percent_of_product(percent) =>
+      impurity.mul(exact(100.0)).compare(exact(percent).mul(exact(@product_in(sample))))
+  }
+
+  order <= 0
+}
+
+// Returns the decimal that a float is written as, in units of 1e-400.
+fn exact(value: F64) -> big.Integer {
+  (digits, exponent) = value.decimal_digits() else panic("amounts and limits are finite")
+  big.Integer.from_int(10).pow(exponent + 400).mul_int(digits)
 }
 
 spec fn amount(sample: Sample, species: Size) -> F64 {
@@ -37,10 +64,14 @@ spec fn amount(sample: Sample, species: Size) -> F64 {
 
 spec fn meets_limit(goal: Goal, sample: Sample) -> Bool {
   impurity = goal.impurities.sum(species => amount(sample, species))
-  match goal.limit {
-    :concentration(most) => impurity <= most
-    :percent_of_product(percent) => impurity <= percent / 100.0 * amount(sample, goal.product)
+  allowance = match goal.limit {
+    :concentration(most) => most
+    :percent_of_product(percent) => percent / 100.0 * amount(sample, goal.product)
   }
+
+  // The check in decimals is only tested, so it has no say beyond a part in a trillion.
+  impurity <= allowance
+    or (impurity <= allowance * 1.000_000_000_001 and goal.allows_in_decimals(sample))
 }
 
 // Whether some sample within the limit has more product than this one, by more than a tie.

@@ -43,3 +43,49 @@ test "the stop matches a search in whole numbers" (rows: List<(u8, u8, u8)>, lim
     :concentration(F64(limit)),
   ) == wanted
 }
+
+// With so few amounts, samples often tie and often sit right at the limit.
+type Few = Int where 0 <= it <= 5
+
+test "a limit in percent matches a search in whole numbers" (
+  rows: List<(Few, Few, Few)>,
+  percent: u8,
+) {
+  whole = rows.map(((product, first, second)) => (20 * product, 7 * first, second))
+  allowed = whole.filter(row => 100 * (row.1 + row.2) <= Int(percent) * row.0)
+  most = allowed.map(row => row.0).max()
+  expect stop_among(
+    whole.map(row => [F64(row.0), F64(row.1), F64(row.2)]),
+    :percent_of_product(F64(percent)),
+  ) == whole.find_where(row => allowed.has(row) and most == row.0)
+}
+
+test "a sample exactly at the limit meets it, however floats round its decimals" {
+  expect stop_among([[100.0, 29.0, 0.0]], :percent_of_product(29.0)) == 0
+  expect stop_among([[1.0, 0.007, 0.0]], :percent_of_product(0.7)) == 0
+  expect stop_among([[1.0, 0.1, 0.2]], :concentration(0.3)) == 0
+  expect stop_among([[1.0, 0.3.nextafter(1.0), 0.0]], :concentration(0.3)) is none
+  expect stop_among([[100.0, 29.0, 1e-300]], :percent_of_product(29.0)) is none
+}
+
+test "drawn decimals meet a limit that they equal, and no lower one" (
+  product: u16,
+  percent: u16,
+  share: u32,
+) {
+  // The product and the percentage each have two places, so the impurity has six.
+  total = (Int(product) + 1) * (Int(percent) + 1)
+  first = Int(share) % total
+  row = [
+    F64.from_decimal(Int(product) + 1, -2),
+    F64.from_decimal(first, -6),
+    F64.from_decimal(total - first, -6),
+  ]
+
+  most = F64.from_decimal(total, -6)
+  most_percent = F64.from_decimal(Int(percent) + 1, -2)
+  expect stop_among([row], :concentration(most)) == 0
+  expect stop_among([row], :percent_of_product(most_percent)) == 0
+  expect stop_among([row], :concentration(most * (1.0 - 2e-15))) is none
+  expect stop_among([row], :percent_of_product(most_percent * (1.0 - 2e-15))) is none
+}

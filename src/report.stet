@@ -5,11 +5,16 @@ import printf
 import unicode
 import ./recipe { Recipe }
 import ./solver { Run, Sample }
-import ./stopping
+import ./stopping { meets_limit }
 import ./units { TimeUnit }
 
 // `resolution` is the solver's absolute tolerance, below which an amount's digits mean nothing.
 pub type Report { recipe: Recipe, run: Run, stop: Size?, resolution: F64 }
+  claim if @stop is some(at) {
+    at < @run.samples.size and meets_limit(@recipe.goal, @run.samples[at])
+  } else {
+    every sample in @run.samples { not meets_limit(@recipe.goal, sample) }
+  }
 
 pub fn Report.new(take recipe: Recipe, take run: Run, resolution: F64) -> Report {
   stop = stopping.best_stop(run.samples, recipe.goal)
@@ -86,6 +91,12 @@ pub fn Report.as_csv(self) -> Text {
 
 // Says when to stop the batch, or that no sampled time will do.
 pub fn Report.advice(self) -> Text {
+  claim if any sample in @run.samples { meets_limit(@recipe.goal, sample) } {
+    @stop is some(at) and result.starts_with("Best stop: {@time(@run.samples[at])}, with ")
+  } else {
+    result.starts_with("No sampled time meets the impurity limit")
+  }
+
   at = @stop else return "No sampled time meets the impurity limit, {@limit()}.\n"
   goal = @recipe.goal
   sample = @run.samples[at]

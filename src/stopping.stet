@@ -62,7 +62,7 @@ spec fn amount(sample: Sample, species: Size) -> F64 {
   sample.concentrations.get(species) else F64.nan()
 }
 
-spec fn meets_limit(goal: Goal, sample: Sample) -> Bool {
+pub spec fn meets_limit(goal: Goal, sample: Sample) -> Bool {
   impurity = goal.impurities.sum(species => amount(sample, species))
   allowance = match goal.limit {
     :concentration(most) => most

@@ -64,6 +64,34 @@ test "the advice follows the limit" with scenarios {
   })
 }
 
+test "a reversible reaction shows its net amount, and what's under --atol is a trace"
+    with scenarios {
+  with_tool(() => {
+    // `swap` runs backward until there are three X to each Y, and `leak` makes 3e-25 mol/L of Z.
+    lines = """
+      species X N2
+      species Y N2 4 mol/L
+      species Z N2
+      reaction swap: X <=> Y; k 1e9; reverse k 3e9
+      reaction leak: Z <=> X; k 0; reverse k 1e-25
+      limit Z <= 1 mol/L
+      """
+    output = run_with(lines).stdout
+    expect output.contains("  0  4      0  ok\n") and output.contains("  3  1  trace  ok <- stop\n")
+    expect output.contains("""
+      reaction    by 0.75 s    by 1 s
+      make          0.77687  0.864665
+      spoil        0.278397  0.399576
+      swap (net)         -3        -3
+      leak (net)      trace     trace
+      """)
+    expect output.contains("The impurity is then trace mol/L")
+
+    finer = run_with(lines, "- --atol 1e-30").stdout
+    expect finer.contains("leak (net)  -2.25e-25    -3e-25") and not finer.contains("trace")
+  })
+}
+
 test "--csv has a row for each sample, and keeps the advice apart" with scenarios {
   with_tool(() => {
     outcome = run_with("limit C <= 0.2 mol/L\nspecies 1,4-dioxane C4H8O2 9 mol/L", "- --csv")

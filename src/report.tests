@@ -1,0 +1,167 @@
+import ./recipe
+import ./solver
+
+fn report_of(text: Str) -> Report {
+  parsed = recipe.parse(text, 100_000)
+  Report(parsed, solver.run(parsed.batch), 1e-20)
+}
+
+// With x = k t, A = exp(-2x), B = 2 (exp(-x) - exp(-2x)) and C = (1 - exp(-x))^2.
+fn series(k: F64, samples: Str, limit: Str) -> Report {
+  report_of("""
+    species A C4H8 1 mol/L
+    species B C4H8
+    species C C4H8
+    reaction make: A -> B; k {2.0 * k}
+    reaction spoil: B -> C; k {k}
+    temperature 25 C at 0 s
+    temperature 65 C at 40 min
+    sample {samples}
+    product B
+    limit {limit}
+    """)
+}
+
+// The count of steps is left out, since it changes whenever the solver is tuned.
+fn Report.results(self) -> Text {
+  @as_text().split_text("\n\n").filter(part => not part.starts_with("Solver steps")).join("\n\n")
+}
+
+test "a batch of an hour is reported in minutes" {
+  expect series(1.0 / 3600.0, "every 900 s until 1 h", "C <= 40% of product").results() == """
+    Concentrations (mol/L)
+    time/min   T/C         A         B          C  limit
+           0  25.0         1         0          0  ok
+          15  40.0  0.606531   0.34454  0.0489291  ok
+          30  55.0  0.367879  0.477302   0.154818  ok <- stop
+          45  65.0   0.22313  0.498473   0.278397  over
+          60  65.0  0.135335  0.465088   0.399576  over
+
+    Material through each reaction (mol/L)
+    reaction  by 30 min  by 60 min
+    make       0.632121   0.864665
+    spoil      0.154818   0.399576
+
+    Best stop: 30 min, with 0.477302 mol/L of B.
+    The impurity is then 0.154818 mol/L, which meets C <= 40% of product.
+
+    """
+}
+
+test "a batch of more than half a day is reported in hours" {
+  expect series(1.0 / 108_000.0, "every 450 min until 15 h", "C <= 0.2 mol/L").results() == """
+    Concentrations (mol/L)
+    time/h   T/C         A         B          C  limit
+         0  25.0         1         0          0  ok
+       7.5  65.0  0.606531   0.34454  0.0489291  ok
+        15  65.0  0.367879  0.477302   0.154818  ok <- stop
+
+    Material through each reaction (mol/L)
+    reaction   by 15 h
+    make      0.632121
+    spoil     0.154818
+
+    Best stop: 15 h, with 0.477302 mol/L of B.
+    The impurity is then 0.154818 mol/L, which meets C <= 0.2 mol/L.
+    That's the last sample, so a longer batch may give more.
+
+    """
+}
+
+test "the unit changes after 10 minutes, and after 12 hours" {
+  for (end, shown) in [
+    ("5 ms", "0.005 s"),
+    ("10 min", "600 s"),
+    ("603 s", "10.05 min"),
+    ("12 h", "720 min"),
+    ("723 min", "12.05 h"),
+  ] {
+    expect series(1e-6, "at {end}", "C <= 1 mol/L").advice().starts_with("Best stop: {shown}, ")
+  }
+}
+
+type Gap = Int where 1 <= it <= 90
+type GapCount = Int where 1 <= it <= 8
+type Hundredths = Int where 0 <= it <= 120
+
+// A batch of `series` that ends at x = 2, with a limit on C or on A + C.
+data Drawn {
+  gap: Gap,
+  unit: Unit,
+  gaps: GapCount,
+  limit: Hundredths,
+  is_percent: Bool,
+  limits_reagent: Bool,
+}
+
+table Unit | seconds: Int {
+  s        | 1
+  min      | 60
+  h        | 3600
+}
+
+data Wanted { seconds: F64, product: F64, impurity: F64, is_allowed: Bool }
+
+fn Drawn.report(self) -> Report {
+  names = if @limits_reagent { "A + C" } else { "C" }
+  most = if @is_percent { "{@limit}% of product" } else { "{@limit}e-2 mol/L" }
+  series(
+    2.0 / F64(@gaps * @gap * @unit.seconds),
+    "every {@gap} {@unit.name} until {@gaps * @gap} {@unit.name}",
+    "{names} <= {most}",
+  )
+}
+
+fn Drawn.by_formula(self, at: Int) -> Wanted {
+  decay = (-2.0 * F64(at) / F64(@gaps)).exp()
+  product = 2.0 * (decay - decay * decay)
+  impurity = if @limits_reagent { 1.0 - product } else { (1.0 - decay).powi(2) }
+  most = F64(@limit) / 100.0 * if @is_percent { product } else { 1.0 }
+  Wanted {
+    seconds: F64(at * @gap * @unit.seconds),
+    product,
+    impurity,
+    is_allowed: impurity <= most,
+  }
+}
+
+fn reads_as(word: Str, wanted: F64) -> Bool {
+  word.to_float() is some(found) and (found - wanted).abs() <= 6e-6 * wanted
+}
+
+fn expect_advice(advice: Str, wanted: Wanted) {
+  lines = advice.lines().map(line => line.words().list())
+  ["Best", "stop:", time, name, "with", product, "mol/L", "of", "B."] =
+    lines[0] else panic("no stop")
+  ["The", "impurity", "is", "then", impurity, "mol/L,", ..] = lines[1] else panic("no impurity")
+  unit = Unit.from_name(name.trim_suffix(",")) else panic("no unit")
+  expect reads_as(time, wanted.seconds / F64(unit.seconds))
+  expect reads_as(product, wanted.product)
+  expect reads_as(impurity, wanted.impurity)
+}
+
+test "the advice, the table and the CSV all show the stop that the formulas give" (drawn: Drawn) {
+  wanted = List.filled_by(drawn.gaps + 1, at => drawn.by_formula(at))
+  best = wanted.find_where(sample => {
+    sample.is_allowed
+      and wanted.all(other => not other.is_allowed or other.product <= sample.product)
+  })
+
+  report = drawn.report()
+  text = report.as_text()
+  spreadsheet = report.as_csv()
+  for at, sample in wanted {
+    mark = if best == at { "ok <- stop" } else if sample.is_allowed { "ok" } else { "over" }
+    expect text.lines()[at + 2].ends_with(mark)
+    row = spreadsheet.lines()[at + 1]
+    expect row.starts_with("{sample.seconds},")
+      and row.ends_with(",{sample.is_allowed},{best == at}")
+  }
+
+  advice = text.split_text("\n\n").last() else panic("the report is empty")
+  if best is some(at) {
+    expect_advice(advice, wanted[at])
+  } else {
+    expect advice.starts_with("No sampled time meets")
+  }
+}

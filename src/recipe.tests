@@ -1,3 +1,6 @@
+import random
+import ./drawn_reaction { Slip, elements }
+
 const lines: List<Text> = [
   "reaction split: acid -> H+ + Cl-; k 1  # before its species",
   "species acid HCl 0.5 mol/L",
@@ -33,6 +36,34 @@ test "an unbalanced reaction is refused at its line" {
     == "9: 'r' doesn't balance: the count of Cl is 1 on the left and 0 on the right"
   expect complaint(with_line("species Cl Cl\nreaction r: Cl- -> Cl; k 1"))
     == "10: 'r' doesn't balance: the charge is -1 on the left and 0 on the right"
+}
+
+test "a drawn reaction's text is accepted exactly when it balances" (seed: u64, slip: Slip) {
+  var rng = random.new(seed)
+  drawn = drawn_reaction.draw(edit rng, slip)
+  (arrow, rates) = if rng.chance(0.5) { ("->", "k 1") } else { ("<=>", "k 1; reverse k 2") }
+  equation_line = "reaction r: {drawn.left.text} {arrow} {drawn.right.text}; {rates}"
+  var shuffled = lines + drawn.species_lines + [equation_line]
+  rng.shuffle(edit shuffled)
+  line = 1 + (shuffled.find(equation_line) else panic("it was just added"))
+
+  var totals: List<(Text, Int, Int)> = [("charge", drawn.left.charge, drawn.right.charge)]
+  for at, element in elements {
+    totals.push(("count of {element}", drawn.left.atoms[at], drawn.right.atoms[at]))
+  }
+
+  true_complaints = totals
+    .filter(((_, left, right)) => left != right)
+    .map(((what, left, right)) => {
+      "{line}: 'r' doesn't balance: the {what} is {left} on the left and {right} on the right"
+    })
+
+  found = complaint(shuffled.join("\n"))
+  if true_complaints.is_empty() {
+    expect found == "accepted"
+  } else {
+    expect slip != :no_slip and true_complaints.has(found)
+  }
 }
 
 test "each other mistake is refused at its line" {

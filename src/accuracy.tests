@@ -1,0 +1,95 @@
+// Compares the program with the plain model, on drawn recipes.
+
+import random
+import ./plain_model { PlainBatch, PlainReaction, Rate, species_count }
+import ./recipe
+import ./solver
+
+const carbons = [1, 1, 1, 2, 2, 3]
+
+// The samples and the temperature program's points are drawn from these.
+const times = [0.0, 1e-4, 0.02, 1.0, 10.0, 25.0, 40.0, 60.0]
+
+// Rate constants run from 1e-3 to 1e5.
+fn draw_rate(edit rng: random.Rng) -> Rate {
+  Rate {
+    value: 10.0.pow(8.0 * rng.float() - 3.0),
+    kilojoules: if rng.chance(0.25) { 0.0 } else { F64(rng.between(-10, 70)) },
+  }
+}
+
+fn draw_side(edit rng: random.Rng) -> List<Int> {
+  List.filled_by(rng.between(1, 3), _ => rng.below(species_count))
+}
+
+fn draw_reaction(edit rng: random.Rng) -> PlainReaction {
+  loop {
+    left = draw_side(edit rng)
+    right = draw_side(edit rng)
+    if left.sum(species => carbons[species]) != right.sum(species => carbons[species]) { continue }
+    backward: Rate? = if rng.chance(0.4) { draw_rate(edit rng) } else { none }
+    return PlainReaction { left, right, forward: draw_rate(edit rng), backward }
+  }
+}
+
+fn draw_batch(edit rng: random.Rng) -> PlainBatch {
+  corners = List.filled_by(rng.below(5), _ => rng.below(times.size)) + [0]
+  PlainBatch {
+    initial: List.filled_by(species_count, _ => if rng.chance(0.3) { 0.0 } else { rng.float() }),
+    reactions: List.filled_by(rng.between(2, 6), _ => draw_reaction(edit rng)),
+    points: corners.sorted().map(at => (times[at], F64(rng.between(270, 330)))),
+  }
+}
+
+// The same rate can be written in any of three ways.
+fn rate_text(rate: Rate, edit rng: random.Rng) -> Text {
+  if rate.kilojoules == 0.0 {
+    "k {rate.value}"
+  } else if rng.chance(0.5) {
+    "k {rate.at(323.15)} at 50 C Ea {rate.kilojoules} kJ/mol"
+  } else {
+    "A {rate.at(F64.infinity())} Ea {1000.0 * rate.kilojoules} J/mol"
+  }
+}
+
+fn side_text(molecules: [Int]) -> Text {
+  molecules.chunks_by(species => species).map(same => "{same.size} s{same[0]}").join(" + ")
+}
+
+fn recipe_text(batch: PlainBatch, sample_times: [F64], edit rng: random.Rng) -> Text {
+  var text = "product s0\nlimit s1 <= 1 mol/L\n"
+  for at, amount in batch.initial { text += "species s{at} C{carbons[at]} {amount} mol/L\n" }
+  for (seconds, kelvin) in batch.points { text += "temperature {kelvin} K at {seconds} s\n" }
+  for seconds in sample_times { text += "sample at {seconds} s\n" }
+  for at, reaction in batch.reactions {
+    arrow = if reaction.backward is none { "->" } else { "<=>" }
+    text += "reaction r{at}: {side_text(reaction.left)} {arrow} {side_text(reaction.right)}"
+    text += "; {rate_text(reaction.forward, edit rng)}"
+    if reaction.backward is some(rate) { text += "; reverse {rate_text(rate, edit rng)}" }
+    text += "\n"
+  }
+
+  text
+}
+
+fn expect_agreement(seed: Int) {
+  var rng = random.new(seed)
+  batch = draw_batch(edit rng)
+  sample_times = times.filter(time => time == 0.0 or time == 60.0 or rng.chance(0.5))
+  parsed = recipe.parse(recipe_text(batch, sample_times, edit rng), 1000)
+  samples = solver.run(parsed.batch).samples
+  expect samples.map(sample => sample.seconds) == sample_times
+
+  for at, wanted in batch.solve(times) {
+    sample = samples.first_where(taken => taken.seconds == times[at]) else continue
+    expect sample.kelvin.is_near(batch.heating_from(times[at]).0, 1e-10)
+    for place, found in sample.concentrations + sample.extents {
+      expect (found - wanted[place]).abs() <= 1e-6 * wanted[place].abs() + 1e-11
+    }
+  }
+}
+
+test "drawn stiff recipes give the plain model's concentrations and extents" {
+  set_time_limit(120s)
+  expect_agreement(each(0..60))
+}

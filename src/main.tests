@@ -107,6 +107,21 @@ test "--csv has a row for each sample, and keeps the advice apart" with scenario
   })
 }
 
+fn steps_kept(arguments: Str) -> Int {
+  output = run_with("limit C <= 1 mol/L", arguments).stdout
+  (_, some(rest)) = output.cut_text("Solver steps: ") else panic("the steps aren't reported")
+  rest.cut(' ').0.to_int() else panic("the steps aren't a number")
+}
+
+test "each option reaches the code that it's for" with scenarios {
+  with_tool(() => {
+    expect steps_kept("- --rtol 1e-3") < steps_kept("-") < steps_kept("- --rtol 1e-11")
+    expect steps_kept("- --atol 1e-3") < steps_kept("-")
+    expect run_with("limit C <= 1 mol/L", "- --max-steps 3").stderr
+      .contains("line 7: this many samples")
+  })
+}
+
 test "a refused recipe prints no results" with scenarios {
   with_tool(() => {
     expect run_with("reaction grow: A -> 2 B; k 1") == CommandResult {

@@ -31,6 +31,21 @@ test "sample times are merged, and include the start and the end" {
   expect recipe.batch.schedule.times == [0.0, 1e-6, 0.1, 0.2, 0.3, 0.35]
 }
 
+test "regular samples fall on each multiple of the gap, and on the end" (gap: u8, end: u8) {
+  sample_line = "sample every {Int(gap) + 1}e-2 s until {end}e-2 s"
+  text = (lines[..5] + [sample_line] + lines[6..]).join("\n")
+  wanted =
+    List.filled_by(Int(end) + 1, at => at).filter(at => at % (Int(gap) + 1) == 0 or at == end)
+  expect parse(text, 1000).batch.schedule.times == wanted.map(at => F64(at) / 100.0)
+}
+
+test "the samples of all lines count toward the limit on steps" {
+  many = "sample every 1 s until 600 s"
+  expect complaint(with_line(many)) == "accepted"
+  expect complaint(with_line("{many}\nsample every 1 h until 600 h"))
+    .starts_with("10: this many samples")
+}
+
 test "an unbalanced reaction is refused at its line" {
   expect complaint(with_line("reaction r: acid -> H+; k 1"))
     == "9: 'r' doesn't balance: the count of Cl is 1 on the left and 0 on the right"

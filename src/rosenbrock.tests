@@ -46,3 +46,12 @@ test "the error estimate tells a long step from a short one" {
   expect attempt(kinetics, pure, heating, 1.0, Tolerance {}) is some(long) and long.error > 1.0
   expect attempt(kinetics, pure, heating, 1e-3, Tolerance {}) is some(short) and short.error < 1.0
 }
+
+test "an overdrawn reagent is left negative for the solver to see, however little there is" {
+  scale = each(1.0, 1e-30, 1e-140)
+  reactions = [reaction([(1, 0)], [(1, 1)], 1.0), reaction([(1, 1), (1, 2)], [(1, 3)], 1e9 / scale)]
+  kinetics = Kinetics(network_of(["H", "H", "N", "NH"], reactions))
+  start = State { concentrations: [scale, 0.0, 0.5 * scale, 0.0], extents: [0.0, 0.0] }
+  trial = attempt(kinetics, start, heating, 1.0, Tolerance {}) else panic("unsolved")
+  expect trial.state.concentrations[2] < -0.1 * scale
+}

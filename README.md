@@ -49,10 +49,14 @@ The exit code is 0 for a report, even one that finds no stop, 1 for a refused re
 ## What's proved, and what isn't
 
 Proved, for every input:
-- A reaction is added to the network if and only if each kind of atom and the charge balance exactly. Reading the formulas and equations is only tested.
-- The solver never keeps a step that has a negative concentration, and no sample has one. It does so by checking every step. That the retry is smaller, and that runs get to their end, is only tested.
-- The chosen sample meets the limit, no sample within the limit has more product by over a part in a billion, and none is chosen only when none meets the limit. This is about the computed concentrations. Reading the limit and printing the choice are only tested.
+- **Balance.** A reaction is added to the network if and only if each kind of atom and the charge balance exactly. Reading the formulas and equations is only tested, on drawn recipes with brackets, charges and coefficients.
+- **Negative concentrations.** Every step is checked, so the solver never keeps one that has a negative concentration, and no sample has one. After a step is refused, the next try is shorter and starts from the same concentrations, unless the solver gives up. That runs get to their end, and that a step doesn't hide a negative by rounding it up, is only tested.
+- **Time.** The sample times rise, and are just those that the recipe's reader asks for. Each sample is taken when the solver's clock shows its time. A temperature program starts at 0 and never goes back, and the solver pauses at each of its points on the way. Reading the times, the temperature between points, and that the steps add up to the time on the clock are only tested.
+- **The stop.** The chosen sample meets the limit, and no sample within the limit has more product by over a part in a billion. It's the earliest such sample, and none is chosen only when none meets the limit. This is about the computed concentrations. Reading the limit is only tested. So is the check in exact decimals, which decides when floats put a sample over the limit by a part in a trillion or less.
+- **The advice.** If any sample meets the limit, the advice gives the time of one that does. Otherwise it says that none does. That this is the chosen sample, how its time and unit are written, and the rest of the report and the CSV are only tested, on drawn batches in seconds, minutes and hours.
 
 Only tested:
-- Accuracy, against exact formulas, Robertson's published solution and a separate solver in test/.
+- Accuracy, against exact formulas, Robertson's published solution and a separate solver in test/. On drawn recipes, with rate constants from 1e-3 to 1e5, ramps and jumps, every concentration and extent has to match a plain model to a part in a million, plus 1e-11 mol/L.
 - That atoms are conserved, and that concentrations agree with what passed through the reactions, on random stiff networks.
+
+Checked at run time: that the reader passes on no negative time or starting amount, and only species that exist. A failed check would stop the program. It isn't proved never to panic.

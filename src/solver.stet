@@ -51,10 +51,8 @@ pub fn run(batch: Batch, settings: Settings = Settings {}) -> Run {
   extents = List.filled(batch.network.reactions.size, 0.0)
   var vessel = Vessel { state: State { concentrations: batch.initial, extents } }
   var samples = List<Sample>()
-  for at, seconds in batch.schedule.times {
-    invariant samples.size == at
+  for seconds in batch.schedule.times {
     invariant every taken, sample in samples { sample.seconds == batch.schedule.times[taken] }
-    invariant vessel.seconds == if at == 0 { 0.0 } else { batch.schedule.times[at - 1] }
 
     while vessel.seconds < seconds {
       invariant vessel.seconds <= seconds

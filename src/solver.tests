@@ -73,6 +73,19 @@ test "a short pulse of heat between two samples isn't missed" {
   expect is_close(run(batch).samples[0].concentrations[0], (-1.0).exp())
 }
 
+test "a fast equilibrium shifts during a quench until it freezes, with no sample on the way" {
+  var shift = reaction([(1, 0)], [(1, 1)], 0.0)
+  shift.forward = RateConstant { value: 1e7, reference_kelvin: 373.15, activation_energy: 8e4 }
+  shift.backward = RateConstant { value: 1e7, reference_kelvin: 373.15, activation_energy: 9e4 }
+  var batch = held(network_of(["C", "C"], [shift]), [1.0, 0.0], [7200.0])
+  batch.program = Program(373.15)
+  batch.program.add(Point { seconds: 3600.0, kelvin: 373.15 })
+  batch.program.add(Point { seconds: 7200.0, kelvin: 195.15 })
+
+  // This is from the formula for a fixed temperature, over a million slices of the ramp.
+  expect is_close(run(batch).samples[0].concentrations[0], 0.0677111802)
+}
+
 test "a step that would overdraw a reagent is retried smaller" {
   // A slowly made acid uses up a base at once, until the base runs out.
   network = network_of(

@@ -1,9 +1,9 @@
-// Compares the program with the plain model, on drawn recipes.
+// Checks the curves of drawn recipes, against the plain model and against closer samples.
 
 import random
 import ./plain_model { PlainBatch, PlainReaction, Rate, species_count }
 import ./recipe
-import ./solver
+import ./solver { Sample }
 
 const carbons = [1, 1, 1, 2, 2, 3]
 
@@ -92,4 +92,44 @@ fn expect_agreement(seed: Int) {
 test "drawn stiff recipes give the plain model's concentrations and extents" {
   set_time_limit(120s)
   expect_agreement(each(0..60))
+}
+
+// Rate constants run from 1e3 to 1e10 at `kelvin`.
+fn draw_fast_rate(edit rng: random.Rng, kelvin: F64, kilojoules: F64) -> Rate {
+  shape = Rate { value: 1.0, kilojoules }
+  Rate { ..shape, value: 10.0.pow(7.0 * rng.float() + 3.0) / shape.at(kelvin) }
+}
+
+// Equilibria settle during a hold, and then a ramp slows them, often until they freeze. Some have
+// negative activation energies, so it's heat that slows them.
+fn draw_freezing_batch(edit rng: random.Rng) -> PlainBatch {
+  cold = F64(rng.between(150, 270))
+  hot = F64(rng.between(350, 450))
+  (first, last, sign) = if rng.chance(0.75) { (hot, cold, 1.0) } else { (cold, hot, -1.0) }
+  reactions = List.filled_by(rng.between(1, 3), _ => PlainReaction {
+    ..draw_reaction(edit rng),
+    forward: draw_fast_rate(edit rng, first, sign * F64(rng.between(60, 130))),
+    backward: draw_fast_rate(edit rng, first, sign * F64(rng.between(60, 130))),
+  })
+
+  PlainBatch {
+    initial: List.filled_by(species_count, _ => 0.1 + rng.float()),
+    reactions,
+    points: [(0.0, first), (40.0, first), (60.0, last)],
+  }
+}
+
+fn last_sample(text: Str) -> Sample {
+  samples = solver.run(recipe.parse(text, 10_000).batch).samples
+  samples[samples.size - 1]
+}
+
+test "the curves don't depend on how often they're sampled, even as reactions freeze" {
+  set_time_limit(120s)
+  var rng = random.new(each(0..100))
+  text = recipe_text(draw_freezing_batch(edit rng), [60.0], edit rng)
+  wanted = last_sample("{text}sample every 0.1 s until 60 s").concentrations
+  for at, found in last_sample(text).concentrations {
+    expect (found - wanted[at]).abs() <= 1e-6 * wanted[at] + 1e-11
+  }
 }

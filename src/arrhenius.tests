@@ -15,3 +15,9 @@ test "the slope matches a finite difference" {
   difference = (constant.at(350.001) - constant.at(349.999)) / 0.002
   expect (constant.slope_at(350.0) / difference - 1.0).abs() < 1e-7
 }
+
+test "halvings count how far a constant falls" {
+  constant = RateConstant { value: 1e9, activation_energy: each(-5e3, 0.0, 7e4) }
+  fall = constant.at(350.0) / constant.at(250.0)
+  expect constant.halvings(350.0, 250.0).is_near(fall.log2(), 1e-12)
+}

@@ -77,6 +77,17 @@ pub fn Kinetics.gross_rates(self, concentrations: [F64], kelvin: F64) -> List<F6
   rates
 }
 
+// Returns the most times that any rate constant halves between two temperatures, or 0 if none
+// falls.
+pub fn Kinetics.most_halvings(self, from_kelvin: F64, to_kelvin: F64) -> F64 {
+  var most = 0.0
+  for direction in @directions {
+    most = max(most, direction.constant.halvings(from_kelvin, to_kelvin))
+  }
+
+  most
+}
+
 // Returns the derivatives of the net rates.
 pub fn Kinetics.derivatives(self, concentrations: [F64], kelvin: F64) -> Derivatives {
   var by_concentration = List<Partial>(), by_kelvin = List.filled(@changes.size, 0.0)

@@ -98,14 +98,19 @@ pub fn attempt(
     if amount.abs() < F64.smallest_normal() { amount = 0.0 }
   }
 
-  turnover = kinetics.gross_rates(state.concentrations, ramp.kelvin_after(seconds))
-    .map(rate => rate.abs() * seconds)
-  error = max(
+  end_kelvin = ramp.kelvin_after(seconds)
+  turnover =
+    kinetics.gross_rates(state.concentrations, end_kelvin).map(rate => rate.abs() * seconds)
+  estimate = max(
     tolerance.concentration_error(last.concentrations, start.concentrations, state.concentrations),
     tolerance.extent_error(last.extents, state.extents, turnover),
   )
 
-  Trial { state, error }
+  // The estimate is divided by the rates at the step's start, so it's too small by as much as they
+  // fall during the step. More than one halving is therefore an error too, which is scaled to go as
+  // the step's fourth power, like the estimate.
+  slowing = kinetics.most_halvings(ramp.start_kelvin, end_kelvin).powi(4)
+  Trial { state, error: max(estimate, slowing) }
 }
 
 // Returns I - weight J, where J is the Jacobian of the concentrations' rates of change.

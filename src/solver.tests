@@ -86,6 +86,14 @@ test "a fast equilibrium shifts during a quench until it freezes, with no sample
   expect is_close(run(batch).samples[0].concentrations[0], 0.0677111802)
 }
 
+test "cooling almost to absolute zero takes few steps" {
+  var conversion = reaction([(1, 0)], [(1, 1)], 0.0)
+  conversion.forward = RateConstant { value: each(0.0, 1e13, 1e30), activation_energy: 1e5 }
+  var batch = held(network_of(["C", "C"], [conversion]), [1.0, 0.0], [200.0])
+  batch.program.add(Point { seconds: 100.0, kelvin: 1e-6 })
+  expect run(batch).effort.accepted < 3_000
+}
+
 test "a step that would overdraw a reagent is retried smaller" {
   // A slowly made acid uses up a base at once, until the base runs out.
   network = network_of(

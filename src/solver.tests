@@ -86,6 +86,22 @@ test "a fast equilibrium shifts during a quench until it freezes, with no sample
   expect is_close(run(batch).samples[0].concentrations[0], 0.0677111802)
 }
 
+test "fast reactions that a jump in temperature sets off compete for their reagent" {
+  var reactions = [reaction([(1, 0), (1, 1)], [(1, 2)], 3e9), reaction([(1, 0)], [(1, 1)], 6e7)]
+  for edit listed in reactions {
+    listed.forward.reference_kelvin = 423.15
+    listed.forward.activation_energy = 1.2e5
+  }
+
+  var batch = held(network_of(["C", "C", "C2"], reactions), [0.05, 0.003, 0.0], [7200.0])
+  batch.program = Program(173.15)
+  batch.program.add(Point { seconds: 3600.0, kelvin: 173.15 })
+  batch.program.add(Point { seconds: 3600.0, kelvin: 423.15 })
+
+  // With A and B as the first two species, dB/dA = (B - 0.02) / (B + 0.02). This is B when A is 0.
+  expect is_close(run(batch).samples[0].concentrations[1], 0.0165269256)
+}
+
 test "cooling almost to absolute zero takes few steps" {
   var conversion = reaction([(1, 0)], [(1, 1)], 0.0)
   conversion.forward = RateConstant { value: each(0.0, 1e13, 1e30), activation_energy: 1e5 }

@@ -1,9 +1,9 @@
-// Checks the curves of drawn recipes, against the plain model and against closer samples.
+// Checks the curves of drawn recipes, against the plain model and against each other.
 
 import random
 import ./plain_model { PlainBatch, PlainReaction, Rate, species_count }
 import ./recipe
-import ./solver { Sample }
+import ./solver
 
 const carbons = [1, 1, 1, 2, 2, 3]
 
@@ -119,17 +119,44 @@ fn draw_freezing_batch(edit rng: random.Rng) -> PlainBatch {
   }
 }
 
-fn last_sample(text: Str) -> Sample {
+fn final_concentrations(text: Str) -> List<F64> {
   samples = solver.run(recipe.parse(text, 10_000).batch).samples
-  samples[samples.size - 1]
+  samples[samples.size - 1].concentrations
+}
+
+fn expect_same_end(text: Str, other_text: Str) {
+  wanted = final_concentrations(other_text)
+  for at, found in final_concentrations(text) {
+    expect (found - wanted[at]).abs() <= 1e-6 * wanted[at] + 1e-11
+  }
 }
 
 test "the curves don't depend on how often they're sampled, even as reactions freeze" {
   set_time_limit(120s)
   var rng = random.new(each(0..100))
   text = recipe_text(draw_freezing_batch(edit rng), [60.0], edit rng)
-  wanted = last_sample("{text}sample every 0.1 s until 60 s").concentrations
-  for at, found in last_sample(text).concentrations {
-    expect (found - wanted[at]).abs() <= 1e-6 * wanted[at] + 1e-11
+  expect_same_end(text, "{text}sample every 0.1 s until 60 s")
+}
+
+// Nothing happens at 100 K, and at 420 K everything is over in a flash.
+fn draw_flash_batch(edit rng: random.Rng) -> PlainBatch {
+  reactions = List.filled_by(rng.between(2, 3), _ => PlainReaction {
+    ..draw_reaction(edit rng),
+    forward: draw_fast_rate(edit rng, 420.0, F64(rng.between(110, 130))),
+    backward: none,
+  })
+
+  PlainBatch {
+    initial: List.filled_by(species_count, _ => 10.0.pow(-3.0 * rng.float())),
+    reactions,
+    points: [(0.0, 420.0)],
   }
+}
+
+test "a frozen wait before the heat doesn't change what a batch makes" {
+  set_time_limit(120s)
+  var rng = random.new(each(0..400))
+  at_once = draw_flash_batch(edit rng)
+  delayed = PlainBatch { ..at_once, points: [(0.0, 100.0), (1e5, 100.0), (1e5, 420.0)] }
+  expect_same_end(recipe_text(delayed, [2e5], edit rng), recipe_text(at_once, [1e5], edit rng))
 }

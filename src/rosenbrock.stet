@@ -93,12 +93,20 @@ pub fn attempt(
   last = increments[stages.size - 1]
   var state = reached.plus([last], [1.0])
 
+  // The estimate is divided by the rates at the step's start, so it's too small by as much as they
+  // fall during the step. More than one halving of a rate constant or a concentration is therefore
+  // an error too, which is scaled below to go as the step's fourth power, like the estimate.
+  end_kelvin = ramp.kelvin_after(seconds)
+  halvings = max(
+    kinetics.most_halvings(ramp.start_kelvin, end_kelvin),
+    tolerance.most_halvings(start.concentrations, state.concentrations),
+  )
+
   // Below 2e-308 a float loses its digits, until even its sign is noise that no retry would cure.
   for edit amount in state.concentrations {
     if amount.abs() < F64.smallest_normal() { amount = 0.0 }
   }
 
-  end_kelvin = ramp.kelvin_after(seconds)
   turnover =
     kinetics.gross_rates(state.concentrations, end_kelvin).map(rate => rate.abs() * seconds)
   estimate = max(
@@ -106,11 +114,7 @@ pub fn attempt(
     tolerance.extent_error(last.extents, state.extents, turnover),
   )
 
-  // The estimate is divided by the rates at the step's start, so it's too small by as much as they
-  // fall during the step. More than one halving is therefore an error too, which is scaled to go as
-  // the step's fourth power, like the estimate.
-  slowing = kinetics.most_halvings(ramp.start_kelvin, end_kelvin).powi(4)
-  Trial { state, error: max(estimate, slowing) }
+  Trial { state, error: max(estimate, halvings.powi(4)) }
 }
 
 // Returns I - weight J, where J is the Jacobian of the concentrations' rates of change.
@@ -184,6 +188,16 @@ fn add_scaled(edit totals: [F64], scale: F64, values: [F64]) {
 // Returns the worst of the errors, each measured against the larger of two amounts of its species.
 fn Tolerance.concentration_error(self, errors: [F64], first: [F64], second: [F64]) -> F64 {
   worst_ratio(errors, at => @absolute + @relative * max(first[at].abs(), second[at].abs()))
+}
+
+// Returns the most times that any concentration halves, leaving out what's too small to matter.
+fn Tolerance.most_halvings(self, before: [F64], after: [F64]) -> F64 {
+  var steepest = 1.0
+  for at, amount in before {
+    steepest = max(steepest, (amount + @absolute) / (after[at].abs() + @absolute))
+  }
+
+  steepest.log2()
 }
 
 // A net rate is the difference of two rates, and no step size removes their rounding.

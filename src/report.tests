@@ -80,6 +80,24 @@ test "the unit changes after 10 minutes, and after 12 hours" {
   }
 }
 
+test "a better sample that only the solver's rounding puts over the limit isn't dropped in silence" {
+  // All of X turns into I, so I nears the limit and never passes it.
+  advice = report_of("""
+    species A C4H8 1 mol/L
+    species P C4H8
+    species X N2 0.01 mol/L
+    species I N2
+    reaction make: A -> P; k 1e-3
+    reaction spoil: X -> I; k 5
+    temperature 25 C at 0 s
+    sample every 10 min until 1 h
+    product P
+    limit I <= 0.01 mol/L
+    """)
+    .advice()
+  expect advice.contains("60 min, with 0.972676 mol/L of P")
+}
+
 type Gap = Int where 1 <= it <= 90
 type GapCount = Int where 1 <= it <= 8
 type Hundredths = Int where 0 <= it <= 120

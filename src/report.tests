@@ -183,3 +183,37 @@ test "the advice, the table and the CSV all show the stop that the formulas give
     expect advice.starts_with("No sampled time meets")
   }
 }
+
+type Share = Int where 1 <= it <= 99
+
+// In each of these, the chemistry holds the impurity exactly at the limit while the product rises.
+type AtLimit = used_up | in_parallel | in_equilibrium
+
+fn AtLimit.lines(self, share: Share) -> Text {
+  match self {
+    :used_up => "species X N2 {share}e-3 mol/L\nspecies I N2\nreaction r: X -> I; k 5\n"
+      + "limit I <= {share}e-3 mol/L"
+    :in_parallel =>
+      "species I C4H8\nreaction r: A -> I; k {share}e-5\n" + "limit I <= {share}% of product"
+    :in_equilibrium => "species X N2 {share}e-3 mol/L\nspecies I N2\n"
+      + "reaction r: X <=> I; k 1e6; reverse k 3e6\nlimit X + I <= {share}e-3 mol/L"
+  }
+}
+
+test "the advice names the best sample that's at the limit, however the solver rounds it" (
+  kind: AtLimit,
+  share: Share,
+  gaps: GapCount,
+) {
+  advice = report_of("""
+    species A C4H8 1 mol/L
+    species P C4H8
+    reaction make: A -> P; k 1e-3
+    temperature 25 C at 0 s
+    sample every 1 min until {gaps} min
+    product P
+    {kind.lines(share)}
+    """)
+    .advice()
+  expect advice.contains(": {60 * gaps} s, with ")
+}

@@ -97,7 +97,7 @@ pub fn Report.advice(self) -> Text {
     result.starts_with("No sampled time meets the impurity limit")
   }
 
-  at = @stop else return "No sampled time meets the impurity limit, {@limit()}.\n"
+  at = @stop else return "No sampled time meets the impurity limit, {@limit()}.\n" + @near_miss()
   goal = @recipe.goal
   sample = @run.samples[at]
   var text = "Best stop: {@time(sample)}, with {@amount(goal.product_in(sample))} mol/L of {@name(goal.product)}.\n"
@@ -108,7 +108,16 @@ pub fn Report.advice(self) -> Text {
     text += "That's the last sample, so a longer batch may give more.\n"
   }
 
-  text
+  text + @near_miss()
+}
+
+// A sample that's over the limit is never the stop, but the chemist should hear of one this close.
+fn Report.near_miss(self) -> Text {
+  goal = @recipe.goal
+  at = stopping.near_miss(@run.samples, goal) else return ""
+  sample = @run.samples[at]
+  "Too close to call: {@time(sample)}, with {@amount(goal.product_in(sample))} mol/L of {@name(goal.product)}.\n"
+    + "It's over the limit by a part in a billion or less, which may be only rounding.\n"
 }
 
 fn Report.limit(self) -> Text {

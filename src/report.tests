@@ -184,6 +184,14 @@ test "the advice, the table and the CSV all show the stop that the formulas give
   }
 }
 
+test "a near miss is named even if no sample meets the limit" {
+  expect series(1e-3, "at 1 s", "A <= {(-2e-3).exp() * (1.0 - 5e-10)} mol/L").advice().lines()[1..]
+    == [
+      "Too close to call: 1 s, with 0.001997 mol/L of B.",
+      "It's over the limit by a part in a billion or less, which may be only rounding.",
+    ]
+}
+
 type Share = Int where 1 <= it <= 99
 
 // In each of these, the chemistry holds the impurity exactly at the limit while the product rises.

@@ -139,3 +139,23 @@ pub fn best_stop(samples: [Sample], goal: Goal) -> Size? {
 
   best
 }
+
+// Chemistry can hold an impurity exactly at a round limit, as when all of its source is used up.
+// The solver's rounding then decides which side it falls on. This allows for that many times over.
+const near_miss_ratio = 1.000_000_001
+
+// Returns the sample that would be a better stop if the limit were a part in a billion higher.
+pub fn near_miss(samples: [Sample], goal: Goal) -> Size? {
+  require every sample in samples { goal.product_in(sample) >= 0.0 }
+  claim if result is some(at) { at < samples.size and not meets_limit(goal, samples[at]) }
+
+  limit: Limit = match goal.limit {
+    :concentration(most) => :concentration(most * near_miss_ratio)
+    :percent_of_product(percent) => :percent_of_product(percent * near_miss_ratio)
+  }
+
+  at = try best_stop(samples, Goal { ..goal, limit })
+  if goal.allows(samples[at]) { return none }
+  stop = best_stop(samples, goal) else return at
+  if goal.product_in(samples[stop]) < goal.product_in(samples[at]) * tie_ratio { at } else { none }
+}

@@ -1,13 +1,14 @@
 // Each row is the product and two impurities.
-fn stop_among(rows: [[F64; 3]], limit: Limit) -> Size? {
-  samples = rows.map(row => Sample {
-    seconds: 0.0,
-    kelvin: 300.0,
-    concentrations: copy row[..],
-    extents: [],
-  })
+fn samples_of(rows: [[F64; 3]]) -> List<Sample> {
+  rows.map(row => Sample { seconds: 0.0, kelvin: 300.0, concentrations: copy row[..], extents: [] })
+}
 
-  best_stop(samples, Goal { product: 0, impurities: [1, 2], limit })
+fn stop_among(rows: [[F64; 3]], limit: Limit) -> Size? {
+  best_stop(samples_of(rows), Goal { product: 0, impurities: [1, 2], limit })
+}
+
+fn near_miss_among(rows: [[F64; 3]], limit: Limit) -> Size? {
+  near_miss(samples_of(rows), Goal { product: 0, impurities: [1, 2], limit })
 }
 
 test "the limit is on the sum, and may be met exactly" {
@@ -88,4 +89,15 @@ test "drawn decimals meet a limit that they equal, and no lower one" (
   expect stop_among([row], :percent_of_product(most_percent)) == 0
   expect stop_among([row], :concentration(most * (1.0 - 2e-15))) is none
   expect stop_among([row], :percent_of_product(most_percent * (1.0 - 2e-15))) is none
+}
+
+test "a near miss is over the limit by a part in a billion or less, and beats the stop" {
+  limit = each(Limit.concentration(1.0), Limit.percent_of_product(50.0))
+  within = [1.0, 0.0, 0.0]
+  barely_over = [2.0, 1.0, 9e-10]
+  expect near_miss_among([within, barely_over], limit) == 1
+  expect near_miss_among([barely_over], limit) == 0
+  expect near_miss_among([within, [2.0, 1.0, 11e-10]], limit) is none
+  expect near_miss_among([within, [2.0, 1.0, 0.0]], limit) is none
+  expect near_miss_among([barely_over, [each(2.0 - 1e-12, 2.0, 3.0), 0.0, 0.0]], limit) is none
 }

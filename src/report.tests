@@ -80,6 +80,23 @@ test "the unit changes after 10 minutes, and after 12 hours" {
   }
 }
 
+test "a stop just after another sample isn't written as that sample's time" {
+  advice = report_of("""
+    species A C4H8 1 mol/L
+    species B C4H8
+    reaction make: A -> B; k 1e9 at 500 C Ea 200 kJ/mol
+    temperature -50 C at 0 s
+    temperature -50 C at 1 h
+    temperature 500 C at 1 h
+    sample at 1 h
+    sample at 3600.00000001 s
+    product B
+    limit A <= 0.01 mol/L
+    """)
+    .advice()
+  expect advice.starts_with("Best stop: 60.0000000002 min, ")
+}
+
 test "a better sample that only the solver's rounding puts over the limit isn't dropped in silence" {
   // All of X turns into I, so I nears the limit and never passes it.
   advice = report_of("""

@@ -242,3 +242,19 @@ test "the advice names the best sample that's at the limit, however the solver r
     .advice()
   expect advice.contains(": {60 * gaps} s, with ")
 }
+
+type Power = Int where 0 <= it <= 12
+
+test "the times in the table rise, however close the samples are" (
+  start: Gap,
+  unit: Unit,
+  power: Power,
+) {
+  first = F64(start * unit.seconds)
+  second = first * (1.0 + 10.0.powi(-power))
+  report = series(1e-6, "at {first} s\nsample at {second} s", "C <= 1 mol/L")
+  times = report.as_text()
+    .lines()[2..5]
+    .map(row => row.words().first()?.to_float() else panic("each row starts with its time"))
+  expect times[0] < times[1] < times[2]
+}

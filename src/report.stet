@@ -9,7 +9,7 @@ import ./stopping { meets_limit }
 import ./units { TimeUnit }
 
 // `resolution` is the solver's absolute tolerance, below which an amount's digits mean nothing.
-pub type Report { recipe: Recipe, run: Run, stop: Size?, resolution: F64 }
+pub type Report { recipe: Recipe, run: Run, stop: Size?, resolution: F64, times: TimeFormat }
   claim if @stop is some(at) {
     at < @run.samples.size and meets_limit(@recipe.goal, @run.samples[at])
   } else {
@@ -18,7 +18,8 @@ pub type Report { recipe: Recipe, run: Run, stop: Size?, resolution: F64 }
 
 pub fn Report.new(take recipe: Recipe, take run: Run, resolution: F64) -> Report {
   stop = stopping.best_stop(run.samples, recipe.goal)
-  Report { recipe, run, stop, resolution }
+  times = TimeFormat(run.samples)
+  Report { recipe, run, stop, resolution, times }
 }
 
 pub fn Report.as_text(self) -> Text {
@@ -26,14 +27,14 @@ pub fn Report.as_text(self) -> Text {
 }
 
 fn Report.concentration_table(self) -> Text {
-  var heading: List<Text> = ["time/{@time_unit().name}", "T/C"]
+  var heading: List<Text> = ["time/{@times.unit.name}", "T/C"]
   for species in @recipe.batch.network.species { heading.push(species.name) }
   alignments = List.filled(heading.size, unicode.Align.right)
   heading.push("limit")
 
   var rows: List<List<Text>> = [heading]
   for at, sample in @run.samples {
-    var row: List<Text> = [@time_number(sample), (sample.kelvin - units.zero_celsius).to_fixed(1)]
+    var row: List<Text> = [@times.number(sample), (sample.kelvin - units.zero_celsius).to_fixed(1)]
     for amount in sample.concentrations { row.push(@amount(amount)) }
     row.push(
       if @stop == at { "ok <- stop" } else if @recipe.goal.allows(sample) { "ok" } else { "over" }
@@ -134,14 +135,27 @@ fn Report.amount(self, value: F64) -> Text {
   if 0.0 < value.abs() < @resolution { "trace" } else { printf.format_double(value, 'g', 6) }
 }
 
-// One unit serves the whole report, and suits the length of the batch.
-fn Report.time_unit(self) -> TimeUnit {
-  length = @run.samples[@run.samples.size - 1].seconds
-  if length <= 600.0 { :s } else if length <= 12.0 * 3600.0 { :min } else { :h }
+fn Report.time(self, sample: Sample) -> Text { "{@times.number(sample)} {@times.unit.name}" }
+
+// One format serves the whole report.
+type TimeFormat { unit: TimeUnit, digits: Size }
+
+// The unit suits the length of the batch, and there are enough digits to tell its samples apart.
+fn TimeFormat.new(samples: [Sample]) -> TimeFormat {
+  length = samples[samples.size - 1].seconds
+  unit: TimeUnit = if length <= 600.0 { :s } else if length <= 12.0 * 3600.0 { :min } else { :h }
+
+  var format = TimeFormat { unit, digits: 10 }
+  while format.digits < 17 and format.confuses(samples) { format.digits += 1 }  // A float has 17.
+  format
 }
 
-fn Report.time_number(self, sample: Sample) -> Text {
-  printf.format_double(sample.seconds / @time_unit().seconds, 'g', 10)
+fn TimeFormat.confuses(self, samples: [Sample]) -> Bool {
+  var numbers = samples.map(sample => @number(sample))
+  numbers.dedup()
+  numbers.size < samples.size
 }
 
-fn Report.time(self, sample: Sample) -> Text { "{@time_number(sample)} {@time_unit().name}" }
+fn TimeFormat.number(self, sample: Sample) -> Text {
+  printf.format_double(sample.seconds / @unit.seconds, 'g', @digits)
+}

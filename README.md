@@ -46,6 +46,14 @@ The report has a table of concentrations and one of reactions, and ends with:
 
 The exit code is 0 for a report, even one that finds no stop, 1 for a refused recipe, 2 for a bad option or a failure to read or write, and 3 if the solver gives up.
 
+## Limits of accuracy
+
+The report gives no warning of these. To check a result, run it again with a much smaller `--rtol` and `--atol`.
+- **Amounts below `--atol`** can be wrong by many powers of ten, and so can whatever depends on them: a limit that low, a percentage of a trace of product, or an autocatalyst that grows from there. One that has all but died out may come back far too soon, whatever `--atol` is.
+- **A sample very near the limit** can be judged wrongly, since amounts are only good to about `--rtol`, or less.
+- **Oscillations** that set in during a batch can start late, or be missed if they're very fast.
+- **In a loop of fast reversible reactions,** the net amount through each depends on the last digits of the rate constants. Rounding alone can move it by 1e-5 mol/L in a day, and rounded constants can drive huge amounts around the loop. The concentrations aren't sensitive to this.
+
 ## What's proved, and what isn't
 
 Proved, for every input:
@@ -56,7 +64,8 @@ Proved, for every input:
 - **The advice.** If any sample meets the limit, the advice gives the time of one that does. Otherwise it says that none does. That this is the chosen sample, how its time and unit are written, and the rest of the report and the CSV are only tested, on drawn batches in seconds, minutes and hours.
 
 Only tested:
-- Accuracy, against exact formulas, Robertson's published solution and a separate solver in test/. On drawn recipes, with rate constants from 1e-3 to 1e5, ramps and jumps, every concentration and extent has to match a plain model to a part in a million, plus 1e-11 mol/L.
+- Accuracy, against exact formulas, Robertson's published solution and a separate solver in test/. On drawn recipes, with rate constants from 1e-3 to 1e5, ramps and jumps, every concentration and extent has to match a plain model to a part in a million, plus 1e-11 mol/L. With constants up to 1e10, a quench has to end the same with more samples, and a jump in temperature the same without the cold wait before it.
+- That the advice names a better sample that's too close to the limit to call.
 - That atoms are conserved, and that concentrations agree with what passed through the reactions, on random stiff networks.
 
 Checked at run time: that the reader passes on no negative time or starting amount, and only species that exist. A failed check would stop the program. It isn't proved never to panic.

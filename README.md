@@ -42,7 +42,7 @@ The report has a table of concentrations and one of reactions, and ends with:
 
 ## Options
 
-`--rtol` (1e-8) and `--atol` (1e-20 mol/L) set the error allowed in each step. Amounts below `--atol` aren't resolved, and show as `trace`, so keep it far below any amount that matters, such as an autocatalyst's seed. `--max-steps` (1,000,000) says when to give up. A recipe of `-` is standard input.
+`--rtol` (1e-8) and `--atol` (1e-20 mol/L) set the error allowed in each step. Amounts below `--atol` aren't resolved, and show as `trace`, so keep it far below any amount that matters, such as an autocatalyst's seed. `--max-steps` (1,000,000) says when to give up. `--no-steps` leaves the line of solver steps out of the report, so that two reports can be compared line by line. A recipe of `-` is standard input.
 
 The exit code is 0 for a report, even one that finds no stop, 1 for a refused recipe, 2 for a bad option or a failure to read or write, and 3 if the solver gives up.
 

@@ -1,4 +1,4 @@
-// stiff-batch [--csv] RECIPE
+// stiff-batch [--csv] [--no-steps] RECIPE
 //
 // Only this module reads or prints anything.
 
@@ -14,6 +14,7 @@ import ./solver { Settings, Stuck }
 data Options {
   recipe: cli.FileOrDash,            // the recipe's file, or - for standard input
   csv: Bool,                         // print CSV, with the advice on standard error
+  no_steps: Bool,                    // leave the line of solver steps out of the report
   rtol: RelativeError = 1e-8,        // the relative error allowed in each step
   atol: AbsoluteError = 1e-20,       // the smallest concentration that matters, in mol/L
   max_steps: StepCount = 1_000_000,  // give up after this many steps
@@ -56,7 +57,12 @@ fn main() -> u8 {
     }
   }
 
-  output = if options.csv { results.as_csv() } else { results.as_text() }
+  output = if options.csv {
+    results.as_csv()
+  } else {
+    results.as_text(shows_steps: not options.no_steps)
+  }
+
   io.write_stdout(output) catch e { return io.report(2, "stiff-batch: {e}") }
   if options.csv { io.print_error(results.advice().trim_end()) }
   0

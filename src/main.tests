@@ -122,6 +122,17 @@ test "each option reaches the code that it's for" with scenarios {
   })
 }
 
+test "--no-steps leaves out the line of steps and the blank line after it" with scenarios {
+  with_tool(() => {
+    limit = "limit C <= 0.2 mol/L"
+    full = run_with(limit).stdout
+    steps = full.lines().first_where(line => line.starts_with("Solver steps: "))
+      else panic("the steps aren't reported")
+    expect run_with(limit, "--no-steps -").stdout == full.replace("{steps}\n\n", "")
+    expect run_with(limit, "--no-steps --csv -") == run_with(limit, "--csv -")
+  })
+}
+
 test "a refused recipe prints no results" with scenarios {
   with_tool(() => {
     expect run_with("reaction grow: A -> 2 B; k 1") == CommandResult {
@@ -145,5 +156,39 @@ test "a bad command line exits with 2, and a solver that gives up with 3" with s
 
     overflow = run_with("limit C <= 1 mol/L\nreaction r: A -> B; k 1 at 1 K Ea 900 kJ/mol")
     expect overflow.exit_code == 3 and overflow.stderr.contains("too large to compute")
+  })
+}
+
+test "a recipe with no volume is reported in mol/L" with scenarios {
+  input = """
+    species A C4H8 1 mol/L
+    species P C4H8
+    species X C4H8
+    reaction make: A -> P; k 1.2e-3
+    reaction spoil: P -> X; k 2e-4
+    temperature 25 C at 0 min
+    sample every 20 min until 60 min
+    product P
+    limit X <= 20% of product
+    """
+  stdout = """
+    Concentrations (mol/L)
+    time/min   T/C          A         P         X  limit
+           0  25.0          1         0         0  ok
+          20  25.0   0.236928   0.65964  0.103432  ok <- stop
+          40  25.0  0.0561348  0.675178  0.268687  over
+          60  25.0  0.0132999  0.568143  0.418557  over
+
+    Material through each reaction (mol/L)
+    reaction  by 20 min  by 60 min
+    make       0.763072     0.9867
+    spoil      0.103432   0.418557
+
+    Best stop: 20 min, with 0.65964 mol/L of P.
+    The impurity is then 0.103432 mol/L, which meets X <= 20% of product.
+
+    """
+  with_tool(() => {
+    expect run_command("--no-steps -", input: input) == CommandResult { exit_code: 0, stdout }
   })
 }

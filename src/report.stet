@@ -22,8 +22,11 @@ pub fn Report.new(take recipe: Recipe, take run: Run, resolution: F64) -> Report
   Report { recipe, run, stop, resolution, times }
 }
 
-pub fn Report.as_text(self) -> Text {
-  [@concentration_table(), @extent_table(), @effort_line(), @advice()].join("\n")
+pub fn Report.as_text(self, shows_steps: Bool = true) -> Text {
+  var sections: List<Text> = [@concentration_table(), @extent_table()]
+  if shows_steps { sections.push(@effort_line()) }
+  sections.push(@advice())
+  sections.join("\n")
 }
 
 fn Report.concentration_table(self) -> Text {

@@ -23,9 +23,7 @@ fn series(k: F64, samples: Str, limit: Str) -> Report {
 }
 
 // The count of steps is left out, since it changes whenever the solver is tuned.
-fn Report.results(self) -> Text {
-  @as_text().split_text("\n\n").filter(part => not part.starts_with("Solver steps")).join("\n\n")
-}
+fn Report.results(self) -> Text { @as_text(shows_steps: false) }
 
 test "a batch of an hour is reported in minutes" {
   expect series(1.0 / 3600.0, "every 900 s until 1 h", "C <= 40% of product").results() == """

@@ -192,3 +192,33 @@ test "a recipe with no volume is reported in mol/L" with scenarios {
     expect run_command("--no-steps -", input: input) == CommandResult { exit_code: 0, stdout }
   })
 }
+
+test "with a volume, the product and the material through each reaction are in mol" with scenarios {
+  with_tool(() => {
+    lines = "limit C <= 0.2 mol/L\nvolume 500 mL"
+    expect run_with(lines, "--no-steps -").stdout == """
+      Concentrations (mol/L)
+      time/s   T/C  V/L         A         B          C  limit
+           0  25.0  0.5         1         0          0  ok
+        0.25  25.0  0.5  0.606531   0.34454  0.0489291  ok
+         0.5  25.0  0.5  0.367879  0.477302   0.154818  ok <- stop
+        0.75  25.0  0.5   0.22313  0.498473   0.278397  over
+           1  25.0  0.5  0.135335  0.465088   0.399576  over
+
+      Material through each reaction (mol)
+      reaction   by 0.5 s    by 1 s
+      make        0.31606  0.432332
+      spoil     0.0774091  0.199788
+
+      Best stop: 0.5 s, with 0.238651 mol of B.
+      The impurity is then 0.154818 mol/L, which meets C <= 0.2 mol/L.
+
+      """
+
+    rows = run_with(lines, "--csv -").stdout.lines().map(row => "{row}")
+    expect rows[0]
+      == "time_s,temperature_K,volume_L,c:A,c:B,c:C,"
+        + "through_mol:make,through_mol:spoil,within_limit,best_stop"
+    expect rows[3].starts_with("0.5,298.15,0.5,0.3678794") and rows[3].contains(",0.3160602")
+  })
+}

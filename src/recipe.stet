@@ -9,7 +9,8 @@ import ./stopping { Goal, Limit }
 import ./temperature { Point, Program }
 import ./units { Mistake, mistake }
 
-pub data Recipe { batch: Batch, goal: Goal }
+// A recipe with no volume is run as one liter, and its results are given per liter.
+pub data Recipe { batch: Batch, goal: Goal, has_volume: Bool }
 
 pub data Refusal { line: Int? = none, message: Text }
 
@@ -22,12 +23,14 @@ pub fn parse(text: Str, max_steps: Int) -> Recipe {
 
   each_statement(text, (keyword, words) => match keyword {
     "species" => {}
+    "volume" => draft.set_volume(words)
     "reaction" => draft.add_reaction(words)
     "temperature" => draft.add_temperature(words)
     "sample" => draft.add_samples(words)
     "product" => draft.set_product(words)
     "limit" => draft.set_limit(words)
-    else => fail mistake("expected species, reaction, temperature, sample, product or limit")
+    else =>
+      fail mistake("expected species, reaction, temperature, sample, product, limit or volume")
   })
 
   draft.finish()
@@ -52,6 +55,7 @@ type Draft {
   initial: List<F64> = [],
   positions: Map<Text, Size> = Map(),
   network: Network = Network([]),
+  liters: F64? = none,
   program: Program? = none,
   sample_times: List<F64> = [],
   product: Size? = none,
@@ -76,6 +80,14 @@ fn Draft.add_species(edit self, words: [Str]) {
   @positions[name] = @species.size
   @species.push(Species { name, formula: parsed })
   @initial.push(amount)
+}
+
+fn Draft.set_volume(edit self, words: [Str]) {
+  [number, unit] = words else fail mistake("expected 'volume 2 L' or 'volume 500 mL'")
+  if @liters is not none { fail mistake("there's already a volume") }
+  liters = units.liters(number, unit)
+  if liters == 0.0 { fail mistake("the starting volume has to be above zero") }
+  @liters = liters
 }
 
 fn Draft.add_reaction(edit self, words: [Str]) {
@@ -172,8 +184,15 @@ fn Draft.finish(self) -> Recipe {
 
   schedule = Schedule(@sample_times + [0.0])
   Recipe {
-    batch: Batch { network: @network, initial: @initial, program, schedule },
+    batch: Batch {
+      network: @network,
+      initial: @initial,
+      program,
+      schedule,
+      liters: @liters else 1.0,
+    },
     goal: Goal { product, impurities: @impurities, limit },
+    has_volume: @liters is not none,
   }
 }
 

@@ -94,11 +94,18 @@ test "each other mistake is refused at its line" {
     ("temperature 20 C", "expected 'temperature"),
     ("sample every 0 s until 1 s", "the time between"),
     ("sample every 1e-300 s until 1e300 s", "this many samples"),
+    ("volume 2", "expected 'volume"),
+    ("volume 0 mL", "the starting volume has to be above zero"),
+    ("volume -1 L", "'-1' can't be negative"),
     ("product acid", "there's already a product"),
     ("limit acid <= 1 mol/L", "there's already a limit"),
   ] {
     expect complaint(with_line(line)).starts_with("9: {wanted}")
   }
+}
+
+test "the volume is given once" {
+  expect complaint(with_line("volume 1 L\nvolume 1 L")) == "10: there's already a volume"
 }
 
 test "temperatures start at time 0 and go forward" {

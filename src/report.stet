@@ -31,6 +31,7 @@ pub fn Report.as_text(self, shows_steps: Bool = true) -> Text {
 
 fn Report.concentration_table(self) -> Text {
   var heading: List<Text> = ["time/{@times.unit.name}", "T/C"]
+  if @recipe.has_volume { heading.push("V/L") }
   for species in @recipe.batch.network.species { heading.push(species.name) }
   alignments = List.filled(heading.size, unicode.Align.right)
   heading.push("limit")
@@ -38,6 +39,7 @@ fn Report.concentration_table(self) -> Text {
   var rows: List<List<Text>> = [heading]
   for at, sample in @run.samples {
     var row: List<Text> = [@times.number(sample), (sample.kelvin - units.zero_celsius).to_fixed(1)]
+    if @recipe.has_volume { row.push(six_digits(sample.liters)) }
     for amount in sample.concentrations { row.push(@amount(amount)) }
     row.push(
       if @stop == at { "ok <- stop" } else if @recipe.goal.allows(sample) { "ok" } else { "over" }
@@ -61,11 +63,12 @@ fn Report.extent_table(self) -> Text {
     var row: List<Text> = [
       if reaction.backward is none { reaction.name } else { "{reaction.name} (net)" },
     ]
-    for sample in shown { row.push(@amount(sample.extents[at])) }
+    for sample in shown { row.push(@amount(sample.extents[at], sample.liters)) }
     rows.push(row)
   }
 
-  "Material through each reaction (mol/L)\n{unicode.format_table(rows, [:left, :right, :right])}"
+  "Material through each reaction ({@unit_of_totals()})\n"
+    + unicode.format_table(rows, [:left, :right, :right])
 }
 
 fn Report.effort_line(self) -> Text {
@@ -77,15 +80,19 @@ fn Report.effort_line(self) -> Text {
 // Returns a row for each sample, with every digit that the solver has.
 pub fn Report.as_csv(self) -> Text {
   var heading: List<Text> = ["time_s", "temperature_K"]
+  if @recipe.has_volume { heading.push("volume_L") }
   for species in @recipe.batch.network.species { heading.push("c:{species.name}") }
-  for reaction in @recipe.batch.network.reactions { heading.push("through:{reaction.name}") }
+  through = if @recipe.has_volume { "through_mol" } else { "through" }
+  for reaction in @recipe.batch.network.reactions { heading.push("{through}:{reaction.name}") }
   heading += ["within_limit", "best_stop"]
 
   var text = ""
   csv.add_exact_row(edit text, heading, ',', :lf)
   for at, sample in @run.samples {
     var row: List<Text> = ["{sample.seconds}", "{sample.kelvin}"]
-    for amount in sample.concentrations + sample.extents { row.push("{amount}") }
+    if @recipe.has_volume { row.push("{sample.liters}") }
+    for amount in sample.concentrations { row.push("{amount}") }
+    for extent in sample.extents { row.push("{extent * sample.liters}") }
     row += ["{@recipe.goal.allows(sample)}", "{@stop == at}"]
     csv.add_exact_row(edit text, row, ',', :lf)
   }
@@ -104,7 +111,7 @@ pub fn Report.advice(self) -> Text {
   at = @stop else return "No sampled time meets the impurity limit, {@limit()}.\n" + @near_miss()
   goal = @recipe.goal
   sample = @run.samples[at]
-  var text = "Best stop: {@time(sample)}, with {@amount(goal.product_in(sample))} mol/L of {@name(goal.product)}.\n"
+  var text = "Best stop: {@time(sample)}, with {@product(sample)}.\n"
   text += "The impurity is then {@amount(goal.impurity_in(sample))} mol/L, which meets {@limit()}.\n"
   if at == 0 {
     text += "That's the start: no later sample within the limit has more product.\n"
@@ -117,10 +124,9 @@ pub fn Report.advice(self) -> Text {
 
 // A sample that's over the limit is never the stop, but the chemist should hear of one this close.
 fn Report.near_miss(self) -> Text {
-  goal = @recipe.goal
-  at = stopping.near_miss(@run.samples, goal) else return ""
+  at = stopping.near_miss(@run.samples, @recipe.goal) else return ""
   sample = @run.samples[at]
-  "Too close to call: {@time(sample)}, with {@amount(goal.product_in(sample))} mol/L of {@name(goal.product)}.\n"
+  "Too close to call: {@time(sample)}, with {@product(sample)}.\n"
     + "It's over the limit by a part in a billion or less, which may be only rounding.\n"
 }
 
@@ -134,9 +140,21 @@ fn Report.limit(self) -> Text {
 
 fn Report.name(self, species: Size) -> Text { @recipe.batch.network.species[species].name }
 
-fn Report.amount(self, value: F64) -> Text {
-  if 0.0 < value.abs() < @resolution { "trace" } else { printf.format_double(value, 'g', 6) }
+fn Report.product(self, sample: Sample) -> Text {
+  goal = @recipe.goal
+  "{@amount(goal.product_in(sample), sample.liters)} {@unit_of_totals()} of {@name(goal.product)}"
 }
+
+fn Report.unit_of_totals(self) -> Str {
+  if @recipe.has_volume { "mol" } else { "mol/L" }
+}
+
+// Writes how much a volume holds. It's the concentration that decides whether that's a trace.
+fn Report.amount(self, per_liter: F64, liters: F64 = 1.0) -> Text {
+  if 0.0 < per_liter.abs() < @resolution { "trace" } else { six_digits(per_liter * liters) }
+}
+
+fn six_digits(value: F64) -> Text { printf.format_double(value, 'g', 6) }
 
 fn Report.time(self, sample: Sample) -> Text { "{@times.number(sample)} {@times.unit.name}" }
 

@@ -256,3 +256,17 @@ test "the times in the table rise, however close the samples are" (
     .map(row => row.words().first()?.to_float() else panic("each row starts with its time"))
   expect times[0] < times[1] < times[2]
 }
+
+test "an amount in mol is a trace when its concentration is" {
+  // By 1 s, there's 2k mol/L of B.
+  huge = series(0.5e-21, "at 1 s\nvolume 1e6 L", "C <= 1 mol/L").results()
+  expect huge.contains("make       trace\n") and huge.contains("with trace mol of B.")
+  tiny = series(0.5e-19, "at 1 s\nvolume 1e-6 L", "C <= 1 mol/L").results()
+  expect tiny.contains("make       1e-25\n") and tiny.contains("with 1e-25 mol of B.")
+}
+
+test "a near miss is named in mol" {
+  limit = "A <= {(-2e-3).exp() * (1.0 - 5e-10)} mol/L"
+  expect series(1e-3, "at 1 s\nvolume 10 L", limit).advice().lines()[1]
+    == "Too close to call: 1 s, with 0.01997 mol of B."
+}

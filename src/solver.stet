@@ -6,12 +6,24 @@ import ./rosenbrock { State, Tolerance, Trial }
 import ./schedule { Schedule }
 import ./temperature { Program, Ramp }
 
-pub data Batch { network: Network, initial: List<F64>, program: Program, schedule: Schedule }
-  where initial.size == network.species.size and initial.all(amount => amount >= 0.0)
+pub data Batch {
+  network: Network,
+  initial: List<F64>,
+  program: Program,
+  schedule: Schedule,
+  liters: F64 = 1.0,
+} where initial.size == network.species.size and initial.all(amount => amount >= 0.0)
 
 pub data Settings { tolerance: Tolerance = Tolerance {}, max_steps: Int = 1_000_000 }
 
-pub data Sample { seconds: F64, kelvin: F64, concentrations: List<F64>, extents: List<F64> }
+// The extents are in mol/L too, of the volume that the vessel has at this time.
+pub data Sample {
+  seconds: F64,
+  kelvin: F64,
+  liters: F64 = 1.0,
+  concentrations: List<F64>,
+  extents: List<F64>,
+}
 
 // How many steps were kept, and how many were retried for each cause.
 pub data Effort { accepted: Int = 0, negative: Int = 0, inaccurate: Int = 0 }
@@ -65,6 +77,7 @@ pub fn run(batch: Batch, settings: Settings = Settings {}) -> Run {
     samples.push(Sample {
       seconds: vessel.seconds,
       kelvin: batch.program.kelvin_at(vessel.seconds),
+      liters: batch.liters,
       concentrations: vessel.state.concentrations,
       extents: vessel.state.extents,
     })

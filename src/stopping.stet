@@ -14,6 +14,9 @@ const tie_ratio = 0.999_999_999
 
 pub fn Goal.product_in(self, sample: Sample) -> F64 { sample.concentrations[@product] }
 
+// Samples are ranked by this, since dilution loses no product.
+fn Goal.moles_in(self, sample: Sample) -> F64 { @product_in(sample) * sample.liters }
+
 pub fn Goal.impurity_in(self, sample: Sample) -> F64 {
   @impurities.sum(species => sample.concentrations[species])
 }
@@ -74,18 +77,22 @@ pub spec fn meets_limit(goal: Goal, sample: Sample) -> Bool {
     or (impurity <= allowance * 1.000_000_000_001 and goal.allows_in_decimals(sample))
 }
 
+spec fn product_moles(goal: Goal, sample: Sample) -> F64 {
+  amount(sample, goal.product) * sample.liters
+}
+
 // Whether some sample within the limit has more product than this one, by more than a tie.
 spec fn is_beaten(goal: Goal, sample: Sample, samples: [Sample]) -> Bool {
   any other in samples {
     meets_limit(goal, other)
-      and amount(sample, goal.product) < amount(other, goal.product) * 0.999_999_999
+      and product_moles(goal, sample) < product_moles(goal, other) * 0.999_999_999
   }
 }
 
-// Returns the position of the sample with the most product within the limit, and of those that tie,
-// the earliest.
+// Returns the position of the sample with the most moles of product within the limit, and of those
+// that tie, the earliest.
 pub fn best_stop(samples: [Sample], goal: Goal) -> Size? {
-  require every sample in samples { goal.product_in(sample) >= 0.0 }
+  require every sample in samples { goal.moles_in(sample) >= 0.0 }
   claim if result is some(at) { at < samples.size and meets_limit(goal, samples[at]) }
   claim if result is none {
     every sample in samples { not meets_limit(goal, sample) }
@@ -94,7 +101,7 @@ pub fn best_stop(samples: [Sample], goal: Goal) -> Size? {
   claim if result is some(at) {
     every sample in samples {
       if meets_limit(goal, sample) {
-        amount(sample, goal.product) * 0.999_999_999 <= amount(samples[at], goal.product)
+        product_moles(goal, sample) * 0.999_999_999 <= product_moles(goal, samples[at])
       }
     }
   }
@@ -112,17 +119,17 @@ pub fn best_stop(samples: [Sample], goal: Goal) -> Size? {
     invariant if best is some(chosen) {
       chosen < samples.size
         and meets_limit(goal, samples[chosen])
-        and to_match <= amount(samples[chosen], goal.product)
+        and to_match <= product_moles(goal, samples[chosen])
     } else {
       to_match == 0.0 and every later in samples[at..] { not meets_limit(goal, later) }
     }
 
     invariant every later in samples[at..] {
-      if meets_limit(goal, later) { amount(later, goal.product) * tie_ratio <= to_match }
+      if meets_limit(goal, later) { product_moles(goal, later) * tie_ratio <= to_match }
     }
 
     invariant to_match == 0.0 or any other in samples {
-      meets_limit(goal, other) and to_match <= amount(other, goal.product) * tie_ratio
+      meets_limit(goal, other) and to_match <= product_moles(goal, other) * tie_ratio
     }
 
     invariant if best is some(chosen) {
@@ -131,7 +138,7 @@ pub fn best_stop(samples: [Sample], goal: Goal) -> Size? {
       }
     }
 
-    product = goal.product_in(sample)
+    product = goal.moles_in(sample)
     if not goal.allows(sample) or product < to_match { continue }
     best = at
     if product * tie_ratio > to_match { to_match = product * tie_ratio }
@@ -146,7 +153,7 @@ const near_miss_ratio = 1.000_000_001
 
 // Returns the sample that would be a better stop if the limit were a part in a billion higher.
 pub fn near_miss(samples: [Sample], goal: Goal) -> Size? {
-  require every sample in samples { goal.product_in(sample) >= 0.0 }
+  require every sample in samples { goal.moles_in(sample) >= 0.0 }
   claim if result is some(at) { at < samples.size and not meets_limit(goal, samples[at]) }
 
   limit: Limit = match goal.limit {
@@ -157,5 +164,5 @@ pub fn near_miss(samples: [Sample], goal: Goal) -> Size? {
   at = try best_stop(samples, Goal { ..goal, limit })
   if goal.allows(samples[at]) { return none }
   stop = best_stop(samples, goal) else return at
-  if goal.product_in(samples[stop]) < goal.product_in(samples[at]) * tie_ratio { at } else { none }
+  if goal.moles_in(samples[stop]) < goal.moles_in(samples[at]) * tie_ratio { at } else { none }
 }

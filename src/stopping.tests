@@ -101,3 +101,43 @@ test "a near miss is over the limit by a part in a billion or less, and beats th
   expect near_miss_among([within, [2.0, 1.0, 0.0]], limit) is none
   expect near_miss_among([barely_over, [each(2.0 - 1e-12, 2.0, 3.0), 0.0, 0.0]], limit) is none
 }
+
+// Each row is the product and one impurity in mol/L, and then the volume.
+fn diluted_samples(rows: [[F64; 3]]) -> List<Sample> {
+  rows.map(row => Sample {
+    seconds: 0.0,
+    kelvin: 300.0,
+    liters: row[2],
+    concentrations: [row[0], row[1]],
+    extents: [],
+  })
+}
+
+test "samples are ranked by moles, and judged by concentrations" (
+  rows: List<(Few, Few, Few)>,
+  limit: Few,
+  is_percent: Bool,
+) {
+  allowed = rows.filter(row => if is_percent { 4 * row.1 <= limit * row.0 } else { row.1 <= limit })
+  most = allowed.map(row => row.0 * (row.2 + 1)).max()
+  goal = Goal {
+    product: 0,
+    impurities: [1],
+    limit: if is_percent {
+      :percent_of_product(25.0 * F64(limit))
+    } else {
+      :concentration(F64(limit))
+    },
+  }
+
+  samples = diluted_samples(rows.map(row => [F64(row.0), F64(row.1), F64(row.2 + 1)]))
+  expect best_stop(samples, goal)
+    == rows.find_where(row => allowed.has(row) and most == row.0 * (row.2 + 1))
+}
+
+test "a near miss has to beat the stop in moles" {
+  goal = Goal { product: 0, impurities: [1], limit: :concentration(1.0) }
+  barely_over = 1.0 + 9e-10
+  expect near_miss(diluted_samples([[2.0, 0.0, 1.0], [1.0, barely_over, 3.0]]), goal) == 1
+  expect near_miss(diluted_samples([[3.0, barely_over, 1.0], [1.0, 0.0, 3.0]]), goal) is none
+}

@@ -1,4 +1,4 @@
-// Reads the numbers in a recipe, and converts them to seconds, kelvin and J/mol.
+// Reads the numbers in a recipe, and converts them to seconds, kelvin, liters and J/mol.
 
 import printf
 
@@ -44,6 +44,14 @@ pub fn kelvin(number: Str, unit: Str) -> F64 {
 
   if value <= 0.0 { fail mistake("{number} {unit} isn't above absolute zero") }
   value
+}
+
+pub fn liters(number: Str, unit: Str) -> F64 {
+  match unit {
+    "L" => amount(number)
+    "mL" => amount(number) / 1000.0
+    else => fail mistake("'{unit}' isn't a unit of volume: use L or mL")
+  }
 }
 
 pub fn joules_per_mole(number: Str, unit: Str) -> F64 {

@@ -12,6 +12,11 @@ test "temperatures and energies are converted" {
   expect joules_per_mole("10", "kcal/mol") == 41_840.0
 }
 
+test "volumes are converted, and need a known unit" {
+  expect liters("700", "mL") == 0.7 and liters("0.7", "L") == 0.7
+  expect liters("1", each("l", "ml", "mol")) fails Mistake { .. }
+}
+
 test "numbers that make no physical sense are refused" {
   expect amount(each("-1", "nan", "inf", "1e999", "1,5", "")) fails Mistake { .. }
   expect seconds(each("-1", "1e308"), "h") fails Mistake { .. }

@@ -39,6 +39,7 @@ fn simulate_batch(options: Options) -> Report {
 table explain(obstacle: solver.Obstacle) -> Str {
   :out_of_steps  => "it ran out of steps. Raise --max-steps or --rtol, or slow the fastest reactions"
   :step_vanished => "no step is small enough. Look for a rate that's too large to compute"
+  :overflow      => "the volume or an amount is too large to compute"
 }
 
 fn complain(code: u8, message: Str) -> u8 {

@@ -222,3 +222,79 @@ test "with a volume, the product and the material through each reaction are in m
     expect rows[3].starts_with("0.5,298.15,0.5,0.3678794") and rows[3].contains(",0.3160602")
   })
 }
+
+test "charges dilute the batch, and the stop has the most moles" with scenarios {
+  input = """
+    species A C2H4 1 mol/L
+    species P C4H8
+    species X C4H8
+    reaction join: 2 A -> P; k 5e-4
+    volume 1 L
+    add thin: 3 L at 20 min
+    add late: 1 L at 30 min; X 0.2 mol/L
+    add seed: 0 L at 30 min; P 0.1 mol; X 0.1 mol
+    temperature 25 C at 0 min
+    sample every 10 min until 40 min
+    product P
+    limit X <= 0.05 mol/L
+    """
+  stdout = """
+    Concentrations (mol/L)
+    time/min   T/C  V/L          A          P     X  limit
+           0  25.0    1          1          0     0  ok
+          10  25.0    1      0.625     0.1875     0  ok
+          20  25.0    4   0.113636  0.0681818     0  ok <- stop
+          30  25.0    5  0.0851064  0.0774468  0.06  over
+          40  25.0    5  0.0809717  0.0795142  0.06  over
+
+    Material through each reaction (mol)
+    reaction  by 20 min  by 40 min
+    join       0.272727   0.297571
+
+    Best stop: 20 min, with 0.272727 mol of P.
+    The impurity is then 0 mol/L, which meets X <= 0.05 mol/L.
+    By then, 0% of late has gone in.
+    By then, 0% of seed has gone in.
+
+    """
+  with_tool(() => {
+    expect run_command("--no-steps -", input: input) == CommandResult { exit_code: 0, stdout }
+  })
+}
+
+test "the first sample shows a charge at time 0" with scenarios {
+  input = """
+    species A C4H8 1 mol/L
+    species P C4H8
+    reaction make: A -> P; k 1e-3
+    temperature 300 K at 0 s
+    add thin: 3 L at 0 s; P 0.5 mol/L
+    volume 1000 mL
+    sample at 0 s
+    product P
+    limit A <= 0.5 mol/L
+    """
+  with_tool(() => {
+    outcome = run_command("--csv -", input: input)
+    expect outcome.exit_code == 0 and outcome.stdout == """
+      time_s,temperature_K,volume_L,c:A,c:P,through_mol:make,within_limit,best_stop
+      0,300,4,0.25,0.375,0,true,true
+
+      """
+    expect not outcome.stderr.contains("By then")
+  })
+}
+
+test "a volume or an amount that overflows gives no results" with scenarios {
+  with_tool(() => {
+    for lines in [
+      "volume 1e308 L\nadd more: 1e308 L at 1 s",
+      "volume 1e-300 L\nadd seed: 0 L at 1 s; B 1e300 mol",
+      "volume 1e300 L\nspecies D N2 1e300 mol/L",
+    ] {
+      outcome = run_with("limit C <= 1 mol/L\n{lines}")
+      expect outcome.exit_code == 3 and outcome.stdout == ""
+      expect outcome.stderr.contains("the volume or an amount is too large")
+    }
+  })
+}

@@ -1,5 +1,7 @@
 // Reads a recipe file, whose format is in README.md.
 
+import ./addition
+import ./dosing { Addition, Dosing }
 import ./equation { find_species }
 import ./formula
 import ./network { Imbalance, Network, Species }
@@ -16,21 +18,26 @@ pub data Refusal { line: Int? = none, message: Text }
 
 // Each sample takes at least one step, so a recipe can't ask for more than `max_steps` of them.
 pub fn parse(text: Str, max_steps: Int) -> Recipe {
-  // The species are read first, so that any other line may name one that comes later.
+  // The species and the volume are read first, so that other lines may come before them.
   var draft = Draft { max_steps }
-  each_statement(text, (keyword, words) => if keyword == "species" { draft.add_species(words) })
+  each_statement(text, (keyword, words) => match keyword {
+    "species" => draft.add_species(words)
+    "volume" => draft.set_volume(words)
+    else => {}
+  })
+
   draft.network = Network(draft.species)
 
   each_statement(text, (keyword, words) => match keyword {
-    "species" => {}
-    "volume" => draft.set_volume(words)
+    "species" | "volume" => {}
+    "add" => draft.add_addition(words)
     "reaction" => draft.add_reaction(words)
     "temperature" => draft.add_temperature(words)
     "sample" => draft.add_samples(words)
     "product" => draft.set_product(words)
     "limit" => draft.set_limit(words)
     else =>
-      fail mistake("expected species, reaction, temperature, sample, product, limit or volume")
+      fail mistake("expected species, reaction, temperature, sample, product, limit, volume or add")
   })
 
   draft.finish()
@@ -56,6 +63,7 @@ type Draft {
   positions: Map<Text, Size> = Map(),
   network: Network = Network([]),
   liters: F64? = none,
+  additions: List<Addition> = [],
   program: Program? = none,
   sample_times: List<F64> = [],
   product: Size? = none,
@@ -88,6 +96,19 @@ fn Draft.set_volume(edit self, words: [Str]) {
   liters = units.liters(number, unit)
   if liters == 0.0 { fail mistake("the starting volume has to be above zero") }
   @liters = liters
+}
+
+fn Draft.add_addition(edit self, words: [Str]) {
+  added = addition.parse(words.join(" "), @positions)
+  if @liters is none {
+    fail mistake("an addition needs a 'volume' line, such as 'volume 2 L'")
+  }
+
+  if @additions.any(other => other.name == added.name) {
+    fail mistake("there's already an addition named '{added.name}'")
+  }
+
+  @additions.push(added)
 }
 
 fn Draft.add_reaction(edit self, words: [Str]) {
@@ -189,7 +210,7 @@ fn Draft.finish(self) -> Recipe {
       initial: @initial,
       program,
       schedule,
-      liters: @liters else 1.0,
+      dosing: Dosing { start_liters: @liters else 1.0, additions: @additions },
     },
     goal: Goal { product, impurities: @impurities, limit },
     has_volume: @liters is not none,

@@ -108,6 +108,14 @@ test "the volume is given once" {
   expect complaint(with_line("volume 1 L\nvolume 1 L")) == "10: there's already a volume"
 }
 
+test "an addition needs a volume somewhere in the recipe, and a name of its own" {
+  rinse = "add rinse: 1 L at 1 s"
+  expect complaint("{rinse}\n{with_line("volume 1 L")}") == "accepted"
+  expect complaint(with_line(rinse)).starts_with("9: an addition needs a 'volume' line")
+  expect complaint(with_line("{rinse}\nvolume 1 L\nadd rinse: 2 L at 2 s"))
+    == "11: there's already an addition named 'rinse'"
+}
+
 test "temperatures start at time 0 and go forward" {
   expect complaint("temperature 20 C at 1 s").starts_with("1: the first temperature")
   expect complaint(with_line("temperature 9 C at 2 h\ntemperature 9 C at 1 h"))

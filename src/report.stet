@@ -113,6 +113,7 @@ pub fn Report.advice(self) -> Text {
   sample = @run.samples[at]
   var text = "Best stop: {@time(sample)}, with {@product(sample)}.\n"
   text += "The impurity is then {@amount(goal.impurity_in(sample))} mol/L, which meets {@limit()}.\n"
+  text += @unfinished_additions(sample)
   if at == 0 {
     text += "That's the start: no later sample within the limit has more product.\n"
   } else if at == @run.samples.size - 1 {
@@ -120,6 +121,17 @@ pub fn Report.advice(self) -> Text {
   }
 
   text + @near_miss()
+}
+
+fn Report.unfinished_additions(self, sample: Sample) -> Text {
+  var text = ""
+  for addition in @recipe.batch.dosing.additions {
+    if addition.is_finished_by(sample.seconds) { continue }
+    percent = six_digits(100.0 * addition.share_by(sample.seconds))
+    text += "By then, {percent}% of {addition.name} has gone in.\n"
+  }
+
+  text
 }
 
 // A sample that's over the limit is never the stop, but the chemist should hear of one this close.

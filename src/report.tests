@@ -270,3 +270,11 @@ test "a near miss is named in mol" {
   expect series(1e-3, "at 1 s\nvolume 10 L", limit).advice().lines()[1]
     == "Too close to call: 1 s, with 0.01997 mol of B."
 }
+
+test "a solid leaves an impurity that's exactly at the limit within it" (
+  share: Share,
+  volume: Share,
+) {
+  lines = "at 1 s\nspecies X N2 {share}e-2 mol/L\nvolume {volume} mL\nadd seed: 0 L at 1 s; B 1 mol"
+  expect series(1e-3, lines, "X <= {share}e-2 mol/L").advice().starts_with("Best stop: 1 s,")
+}

@@ -1,11 +1,13 @@
 // One step of RODAS4, an L-stable Rosenbrock method of order 4 with an error estimate of order 3.
 // See Hairer and Wanner, "Solving Ordinary Differential Equations II", sections IV.7 and VI.4.
 
+import ./dosing { Portion }
 import ./kinetics { Kinetics, Partial }
 import ./linear { Entry }
 import ./temperature { Ramp }
 
-// Both are in mol/L. An extent is how much has passed through a reaction.
+// Both are in mol/L. An extent is how much has passed through a reaction, and is diluted like the
+// rest.
 pub data State { concentrations: List<F64>, extents: List<F64> }
 
 // The error that one step may add to each value.
@@ -167,6 +169,20 @@ fn StageSystem.solve(self, take explicit: List<F64>, start: [F64], tolerance: To
   }
 
   none
+}
+
+// Mixes a portion into each liter, with no time for anything to react.
+pub fn State.mixed_with(self, added: Portion) -> State {
+  var mixed = copy self
+  for species, moles in added.moles { mixed.concentrations[species] += moles }
+  mixed.dilute(1.0 + added.liters)
+  mixed
+}
+
+// Spreads what was in each liter over this many.
+fn State.dilute(edit self, liters: F64) {
+  for edit amount in @concentrations { amount /= liters }
+  for edit extent in @extents { extent /= liters }
 }
 
 fn State.plus(self, increments: [State], weights: [F64]) -> State {

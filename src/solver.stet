@@ -1,5 +1,6 @@
 // Runs a batch: chooses each step's size, retries the steps that won't do, and takes the samples.
 
+import ./dosing { Dosing, Portion }
 import ./kinetics { Kinetics }
 import ./network { Network }
 import ./rosenbrock { State, Tolerance, Trial }
@@ -11,7 +12,7 @@ pub data Batch {
   initial: List<F64>,
   program: Program,
   schedule: Schedule,
-  liters: F64 = 1.0,
+  dosing: Dosing = Dosing {},
 } where initial.size == network.species.size and initial.all(amount => amount >= 0.0)
 
 pub data Settings { tolerance: Tolerance = Tolerance {}, max_steps: Int = 1_000_000 }
@@ -30,7 +31,7 @@ pub data Effort { accepted: Int = 0, negative: Int = 0, inaccurate: Int = 0 }
 
 pub data Run { samples: List<Sample>, effort: Effort }
 
-pub type Obstacle = out_of_steps | step_vanished
+pub type Obstacle = out_of_steps | step_vanished | overflow
 pub data Stuck { seconds: F64, obstacle: Obstacle }
 
 // Steps grow quickly, so it costs little to start below the time of any reaction.
@@ -41,8 +42,9 @@ spec fn none_negative(concentrations: [F64]) -> Bool {
   every amount in concentrations { amount >= 0.0 }
 }
 
-// Steps end exactly on each sample time and on each corner of the temperature program. So nothing
-// is interpolated, which could dip below zero, and no short pulse of heat is stepped over.
+// Steps end exactly on each sample time, each corner of the temperature program and each change in
+// the dosing. So nothing is interpolated, which could dip below zero, and no short pulse of heat or
+// of a reagent is stepped over.
 pub fn run(batch: Batch, settings: Settings = Settings {}) -> Run {
   claim if succeeds { result.samples.size == batch.schedule.times.size }
   claim if succeeds {
@@ -61,7 +63,13 @@ pub fn run(batch: Batch, settings: Settings = Settings {}) -> Run {
 
   kinetics = Kinetics(batch.network)
   extents = List.filled(batch.network.reactions.size, 0.0)
-  var vessel = Vessel { state: State { concentrations: batch.initial, extents } }
+  var vessel = Vessel {
+    state: State { concentrations: batch.initial, extents },
+    liters: batch.dosing.start_liters,
+  }
+
+  vessel.charge(batch.dosing)
+
   var samples = List<Sample>()
   for seconds in batch.schedule.times {
     invariant every taken, sample in samples { sample.seconds == batch.schedule.times[taken] }
@@ -70,14 +78,20 @@ pub fn run(batch: Batch, settings: Settings = Settings {}) -> Run {
       invariant vessel.seconds <= seconds
 
       (ramp, corner) = batch.program.ramp_from(vessel.seconds)
-      vessel.advance(kinetics, ramp, min(seconds, corner), settings)
+      change = batch.dosing.next_change(vessel.seconds)
+      end = min(seconds, min(corner, change))
+      vessel.advance(kinetics, ramp, end, settings)
+      vessel.charge(batch.dosing)
+
+      // What's added may set off reactions that are far faster than any so far.
+      if end == change { vessel.next_step = first_step }
     }
 
     // The time is read from the vessel, so that the claim is about where it really got to.
     samples.push(Sample {
       seconds: vessel.seconds,
       kelvin: batch.program.kelvin_at(vessel.seconds),
-      liters: batch.liters,
+      liters: vessel.liters,
       concentrations: vessel.state.concentrations,
       extents: vessel.state.extents,
     })
@@ -88,11 +102,28 @@ pub fn run(batch: Batch, settings: Settings = Settings {}) -> Run {
 
 type Vessel {
   state: State,
+  liters: F64,
   seconds: F64 = 0.0,
   next_step: F64 = first_step,
   effort: Effort = Effort {},
 }
   claim none_negative(@state.concentrations)
+
+// Mixes in whatever is added at once at the vessel's time.
+fn Vessel.charge(edit self, dosing: Dosing) {
+  @mix(dosing.charge_at(@seconds), dosing.liters_at(@seconds))
+}
+
+// `liters` is the volume afterward.
+fn Vessel.mix(edit self, portion: Portion, liters: F64) {
+  mixed = @state.mixed_with(portion.per_liter(@liters))
+  if not mixed.concentrations.all(amount => amount >= 0.0 and (amount * liters).is_finite()) {
+    fail Stuck { seconds: @seconds, obstacle: :overflow }
+  }
+
+  @state = mixed
+  @liters = liters
+}
 
 fn Vessel.advance(edit self, kinetics: Kinetics, ramp: Ramp, end: F64, settings: Settings) {
   claim if succeeds { identical(@seconds, end) }

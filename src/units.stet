@@ -1,4 +1,4 @@
-// Reads the numbers in a recipe, and converts them to seconds, kelvin, liters and J/mol.
+// Reads the numbers in a recipe, and converts them to seconds, kelvin, liters, moles and J/mol.
 
 import printf
 
@@ -51,6 +51,16 @@ pub fn liters(number: Str, unit: Str) -> F64 {
     "L" => amount(number)
     "mL" => amount(number) / 1000.0
     else => fail mistake("'{unit}' isn't a unit of volume: use L or mL")
+  }
+}
+
+// Reads how much of a species there is in an addition of the given volume.
+pub fn moles(number: Str, unit: Str, volume: F64) -> F64 {
+  match unit {
+    "mol" => amount(number)
+    "mol/L" if volume > 0.0 => in_range(amount(number) * volume, number)
+    "mol/L" => fail mistake("an addition with no volume is a solid, so give its species in mol")
+    else => fail mistake("'{unit}' isn't a unit of amount: use mol/L or mol")
   }
 }
 

@@ -114,12 +114,32 @@ pub fn Kinetics.derivatives(self, concentrations: [F64], kelvin: F64) -> Derivat
   Derivatives { by_concentration, by_kelvin }
 }
 
-// Returns how much each species changes when the given amounts pass through the reactions.
+// Returns the net rates in mol/s once a liter with these concentrations is diluted to `liters`.
+pub fn Kinetics.diluted_rates(self, concentrations: [F64], kelvin: F64, liters: F64) -> List<F64> {
+  if liters == 1.0 { return @net_rates(concentrations, kelvin) }
+  @net_rates(concentrations.map(amount => amount / liters), kelvin).map(rate => rate * liters)
+}
+
+// Returns the derivatives of the diluted rates by the volume, at one liter. A rate of order n goes
+// as the volume to the power 1 - n.
+pub fn Kinetics.by_volume(self, concentrations: [F64], kelvin: F64) -> List<F64> {
+  var slopes = List.filled(@changes.size, 0.0)
+  for direction in @directions {
+    order = direction.reactants.sum(term => Int(term.coefficient))
+    slopes[direction.reaction] += direction.sign * F64(1 - order)
+      * direction.rate(concentrations, kelvin)
+  }
+
+  slopes
+}
+
+// Returns how much each species changes when the given amounts pass through the reactions, and
+// `fed` of it flows in.
 //
 // Fast reactions that undo each other can pass huge amounts, which would swamp a slow reaction's
 // share of a plain sum. So this keeps what each addition rounds off (Knuth's two-sum).
-pub fn Kinetics.change_from(self, extents: [F64], species_count: Size) -> List<F64> {
-  var sums = List.filled(species_count, 0.0), rounded_off = List.filled(species_count, 0.0)
+pub fn Kinetics.change_from(self, extents: [F64], take fed: List<F64>) -> List<F64> {
+  var rounded_off = List.filled(fed.size, 0.0), sums = fed
   for reaction, extent in extents {
     for change in @changes[reaction] {
       term = change.moles * extent

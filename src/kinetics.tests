@@ -14,14 +14,15 @@ test "rates follow mass action" {
 }
 
 test "species change by their coefficients, and a catalyst doesn't" {
-  expect example().change_from([1.0, 10.0], 5) == [-22.0, 9.0, 2.0, 10.0, 0.0]
+  expect example().change_from([1.0, 10.0], List.filled(5, 0.0)) == [-22.0, 9.0, 2.0, 10.0, 0.0]
 }
 
 test "a small change survives huge ones that cancel" {
   forward = reaction([(3, 0)], [(1, 1)], 1.0)
   backward = reaction([(1, 1)], [(3, 0)], 1.0)
   kinetics = Kinetics(network_of(["C", "C3"], [forward, forward, backward]))
-  expect kinetics.change_from([0.125, 9e15 + 1.0, 9e15], 2) == [-3.375, 1.125]
+  expect kinetics.change_from([0.125, 9e15 + 1.0, 9e15], [0.0, 0.0]) == [-3.375, 1.125]
+  expect kinetics.change_from([0.125, 9e15, 0.0], [2.7e16, 0.0])[0] == -0.375
 }
 
 test "derivatives match finite differences, even at zero" (amounts: [u8; 5]) {
@@ -40,5 +41,15 @@ test "derivatives match finite differences, even at zero" (amounts: [u8; 5]) {
       partials = exact.by_concentration.filter(p => p.reaction == index and p.species == species)
       expect (partials.sum(p => p.value) - rise / 2e-5).abs() < 1e-6
     }
+  }
+}
+
+test "the derivatives by the volume match finite differences" (amounts: [u8; 5]) {
+  kinetics = example()
+  at = amounts.map(amount => F64(amount) / 100.0)
+  above = kinetics.diluted_rates(at, 310.0, 1.0 + 1e-6)
+  below = kinetics.diluted_rates(at, 310.0, 1.0 - 1e-6)
+  for index, slope in kinetics.by_volume(at, 310.0) {
+    expect (slope - (above[index] - below[index]) / 2e-6).abs() < 1e-6
   }
 }

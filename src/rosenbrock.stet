@@ -59,48 +59,69 @@ const max_refinements = 8
 const settled_share = 0.01
 
 // Tries a step of the given length. Returns none if its equations can't be solved accurately.
+//
+// `inflow` runs steadily into each liter during the step. Until the step ends, amounts are kept per
+// liter of the volume that it began with. Dilution then changes the rates and not the amounts, so
+// the moles add up however long the step is.
 pub fn attempt(
   kinetics: Kinetics,
   start: State,
   ramp: Ramp,
   seconds: F64,
   tolerance: Tolerance,
+  inflow: Portion = Portion {},
 ) -> Trial? {
   derivatives = kinetics.derivatives(start.concentrations, ramp.start_kelvin)
+  by_volume: List<F64>? = if inflow.liters > 0.0 {
+    kinetics.by_volume(start.concentrations, ramp.start_kelvin)
+  } else {
+    none
+  }
+
   weight = gamma * seconds
   matrix = step_matrix(kinetics, derivatives.by_concentration, weight, start.concentrations.size)
   system = StageSystem {
     kinetics,
     partials: derivatives.by_concentration,
     weight,
+    inflow,
     factors: try kinetics.pattern.factor(matrix),
   }
 
   var increments = List<State>(), reached = copy start
   for stage in stages {
     reached = start.plus(increments, stage.advance)
-    rates = kinetics.net_rates(reached.concentrations, ramp.kelvin_after(stage.time * seconds))
+    kelvin = ramp.kelvin_after(stage.time * seconds)
+    rates = kinetics.diluted_rates(reached.concentrations, kelvin, 1.0 + stage.time * inflow.liters)
     warming = stage.drift * seconds * ramp.kelvin_per_second
 
     var explicit = rates.map(rate => weight * rate)
     add_scaled(edit explicit, weight * warming, derivatives.by_kelvin)
+    if by_volume is some(slopes) {
+      add_scaled(edit explicit, weight * stage.drift * inflow.liters, slopes)
+    }
+
     for at, carry in stage.carry {
       add_scaled(edit explicit, gamma * carry, increments[at].extents)
     }
 
-    increments.push(try system.solve(explicit, start.concentrations, tolerance))
+    // For whatever has a steady rate, a stage's equations give `drift` times the step's total.
+    increments.push(try system.solve(explicit, stage.drift, start.concentrations, tolerance))
   }
 
   // The last stage starts from the answer of order 3, so its increment is also the error estimate.
   last = increments[stages.size - 1]
   var state = reached.plus([last], [1.0])
+  end_liters = 1.0 + inflow.liters
+  state.dilute(end_liters)
 
   // The estimate is divided by the rates at the step's start, so it's too small by as much as they
   // fall during the step. More than one halving of a rate constant or a concentration is therefore
-  // an error too, which is scaled below to go as the step's fourth power, like the estimate.
+  // an error too, which is scaled below to go as the step's fourth power, like the estimate. So is
+  // more than one doubling of the volume, since an inflow can hide that from the concentrations.
   end_kelvin = ramp.kelvin_after(seconds)
   halvings = max(
-    kinetics.most_halvings(ramp.start_kelvin, end_kelvin),
+    max(kinetics.most_halvings(ramp.start_kelvin, end_kelvin), end_liters.log2()),
     tolerance.most_halvings(start.concentrations, state.concentrations),
   )
 
@@ -140,20 +161,30 @@ fn step_matrix(
 
 // The linear equations that every stage of one step has to solve:
 //   extents = explicit + weight * partials * concentrations
-//   concentrations = kinetics.change_from(extents)
+//   concentrations = kinetics.change_from(extents, a share of the inflow)
 type StageSystem {
   kinetics: read Kinetics,
   partials: [Partial],
   weight: F64,
+  inflow: read Portion,
   factors: linear.Factors,
 }
 
 // One solve would be exact but for rounding, which grows with stiffness and would leak atoms. So
 // this goes on solving for whatever the extents and the concentrations still disagree by.
-fn StageSystem.solve(self, take explicit: List<F64>, start: [F64], tolerance: Tolerance) -> State? {
+fn StageSystem.solve(
+  self,
+  take explicit: List<F64>,
+  inflow_share: F64,
+  start: [F64],
+  tolerance: Tolerance,
+) -> State? {
   var concentrations = List.filled(start.size, 0.0), extents = explicit
   for refinements in 0..=max_refinements {
-    var mismatch = @kinetics.change_from(extents, start.size)
+    var fed = List.filled(start.size, 0.0)
+    for species, moles in @inflow.moles { fed[species] = inflow_share * moles }
+
+    var mismatch = @kinetics.change_from(extents, fed)
     add_scaled(edit mismatch, -1.0, concentrations)
     correction = @factors.solve(mismatch)
 

@@ -55,3 +55,40 @@ test "an overdrawn reagent is left negative for the solver to see, however littl
   trial = attempt(kinetics, start, heating, 1.0, Tolerance {}) else panic("unsolved")
   expect trial.state.concentrations[2] < -0.1 * scale
 }
+
+// Runs 2 A -> B for a second while a liter grows to two. In moles, A = 1 / (1 + 2 k ln V).
+fn diluted_error_with(steps: Int) -> F64 {
+  kinetics = Kinetics(network_of(["C", "C2"], [reaction([(2, 0)], [(1, 1)], 0.3)]))
+  var state = pure
+  for step in 0..steps {
+    inflow = Portion { liters: 1.0 / F64(steps + step) }
+    trial = attempt(kinetics, state, heating, 1.0 / F64(steps), Tolerance {}, inflow)
+      else panic("unsolved")
+    state = trial.state
+  }
+
+  (2.0 * state.concentrations[0] - 1.0 / (1.0 + 0.6 * 2.0.ln())).abs()
+}
+
+test "halving the step divides the error by 16 during a dilution too" {
+  // The error changes sign near 16 steps, so it takes many more for its leading term to rule.
+  steps = each(128, 160)
+  expect 14.0 < diluted_error_with(steps) / diluted_error_with(2 * steps) < 18.0
+}
+
+test "the moles add up after a step with an inflow, however inaccurate it is" {
+  kinetics = Kinetics(network_of(["C", "C2"], [reaction([(2, 0)], [(1, 1)], each(0.0, 1.0, 30.0))]))
+  inflow = Portion { liters: 3.0, moles: Map.of_pairs([(0, 2.0), (1, 0.5)]) }
+  trial = attempt(kinetics, pure, heating, 1.0, Tolerance {}, inflow) else panic("unsolved")
+  made = 4.0 * trial.state.extents[0]
+  expect (4.0 * trial.state.concentrations[0]).is_near(1.0 + 2.0 - 2.0 * made, 1e-12)
+  expect (4.0 * trial.state.concentrations[1]).is_near(0.5 + made, 1e-12)
+}
+
+test "a step may not more than double the volume, even if no concentration falls" {
+  kinetics = Kinetics(network_of(["C", "C"], [reaction([(1, 0)], [(1, 1)], 0.0)]))
+  liters = each(0.9, 1.1)
+  inflow = Portion { liters, moles: Map.of_pairs([(0, liters)]) }
+  trial = attempt(kinetics, pure, heating, 1.0, Tolerance {}, inflow) else panic("unsolved")
+  expect (trial.error > 1.0) == (liters > 1.0)
+}

@@ -130,11 +130,11 @@ fn Vessel.advance(edit self, kinetics: Kinetics, ramp: Ramp, end: F64, settings:
 
   // The step that's judged is as long as the one that was tried.
   claim before Vessel.accept_or_shrink(_, _, judged) {
-    last rosenbrock.attempt(_, _, _, tried, _) returned _ and identical(judged, tried)
+    last rosenbrock.attempt(_, _, _, tried, _, _) returned _ and identical(judged, tried)
   }
 
   // After a step is refused, the next try is shorter, and starts from the same state.
-  claim before rosenbrock.attempt(_, state, _, retry, _) {
+  claim before rosenbrock.attempt(_, state, _, retry, _, _) {
     if last Vessel.accept_or_shrink(vessel, _, refused) returned false {
       retry < refused and identical(state, vessel.state)
     }

@@ -1,4 +1,4 @@
-// Reads an addition, such as `dose: 500 mL at 10 min; B 2 mol/L; W 0.1 mol`.
+// Reads an addition, such as `dose: 500 mL from 10 min to 70 min; B 2 mol/L; W 0.1 mol`.
 
 import ./dosing { Addition, Portion }
 import ./equation { find_species }
@@ -6,18 +6,27 @@ import ./units { mistake }
 
 // `positions` gives each species' position by its name.
 pub fn parse(text: Str, positions: Map<Text, Size>) -> Addition {
-  usage = "expected 'add NAME: 100 mL at 90 min'"
+  usage = "expected 'add NAME: 100 mL at 90 min' or 'add NAME: 1 L from 10 min to 70 min'"
   (label, some(body)) = text.cut(':') else fail mistake(usage)
   [name] =
     label.words().list() else fail mistake("an addition's name is one word, before the colon")
 
   parts = body.split(';').map(part => part.words().list())
-  [volume, volume_unit, "at", time, unit] = parts[0] else fail mistake(usage)
-  start = units.seconds(time, unit)
+  (start, end) = match parts[0] {
+    [_, _, "at", time, unit] => (units.seconds(time, unit), units.seconds(time, unit))
+    [_, _, "from", first, first_unit, "to", last, last_unit] =>
+      flow_times(units.seconds(first, first_unit), units.seconds(last, last_unit))
+    else => fail mistake(usage)
+  }
 
-  var whole = Portion { liters: units.liters(volume, volume_unit) }
+  var whole = Portion { liters: units.liters(parts[0][0], parts[0][1]) }
   for part in parts[1..] { add_species(edit whole, part, positions) }
-  Addition { name, whole, start }
+  Addition { name, whole, start, end }
+}
+
+fn flow_times(start: F64, end: F64) -> (F64, F64) {
+  if end <= start { fail mistake("a flow has to end later than it starts") }
+  (start, end)
 }
 
 fn add_species(edit portion: Portion, words: [Str], positions: Map<Text, Size>) {

@@ -10,7 +10,13 @@ test "each species is a concentration in the addition, or its whole amount" {
     name: "dose",
     whole: Portion { liters: 0.5, moles: Map.of_pairs([(0, 1.5), (1, 0.1)]) },
     start: 600.0,
+    end: 600.0,
   }
+}
+
+test "a flow has a start and an end" {
+  flow = parsed("dose: 0 L from 10 min to 1 h; B 1 mol")
+  expect flow.start == 600.0 and flow.end == 3600.0
 }
 
 test "a solvent has no species, and a solid has no volume" {
@@ -28,6 +34,10 @@ test "each mistake is named" {
     ("a: 1 kg at 0 s", "'kg' isn't a unit of volume"),
     ("a: -1 L at 0 s", "'-1' can't be negative"),
     ("a: 1 L at -1 s", "'-1' can't be negative"),
+    ("a: 1 L from -1 s to 1 s", "'-1' can't be negative"),
+    ("a: 1 L from 1 s", "expected 'add NAME"),
+    ("a: 1 L from 2 s to 1 s", "a flow has to end later"),
+    ("a: 1 L from 66 min to 1.1 h", "a flow has to end later"),
     ("a: 1 L at 0 s; B -1 mol", "'-1' can't be negative"),
     ("a: 1 L at 0 s; B -1 mol/L", "'-1' can't be negative"),
     ("a: 1e9 L at 0 s; B 1e300 mol/L", "'1e300' is too large"),

@@ -37,6 +37,7 @@ pub data Stuck { seconds: F64, obstacle: Obstacle }
 // Steps grow quickly, so it costs little to start below the time of any reaction.
 const first_step = 1e-15
 const least_step = 1e-300
+const least_flow_seconds = 1e-200
 
 spec fn none_negative(concentrations: [F64]) -> Bool {
   every amount in concentrations { amount >= 0.0 }
@@ -56,7 +57,7 @@ pub fn run(batch: Batch, settings: Settings = Settings {}) -> Run {
   }
 
   // Each stretch leads forward, and has no corner of the temperature program inside it.
-  claim before Vessel.advance(stirred, _, _, end, _) {
+  claim before Vessel.advance(stirred, _, _, _, end, _) {
     stirred.seconds < end
       and every point in batch.program.points { not (stirred.seconds < point.seconds < end) }
   }
@@ -80,7 +81,8 @@ pub fn run(batch: Batch, settings: Settings = Settings {}) -> Run {
       (ramp, corner) = batch.program.ramp_from(vessel.seconds)
       change = batch.dosing.next_change(vessel.seconds)
       end = min(seconds, min(corner, change))
-      vessel.advance(kinetics, ramp, end, settings)
+      flow = batch.dosing.flow_between(vessel.seconds, end)
+      vessel.advance(kinetics, ramp, flow, end, settings)
       vessel.charge(batch.dosing)
 
       // What's added may set off reactions that are far faster than any so far.
@@ -114,7 +116,7 @@ fn Vessel.charge(edit self, dosing: Dosing) {
   @mix(dosing.charge_at(@seconds), dosing.liters_at(@seconds))
 }
 
-// `liters` is the volume afterward.
+// `liters` is the volume afterward. Working that out afresh keeps rounding from building up in it.
 fn Vessel.mix(edit self, portion: Portion, liters: F64) {
   mixed = @state.mixed_with(portion.per_liter(@liters))
   if not mixed.concentrations.all(amount => amount >= 0.0 and (amount * liters).is_finite()) {
@@ -125,7 +127,15 @@ fn Vessel.mix(edit self, portion: Portion, liters: F64) {
   @liters = liters
 }
 
-fn Vessel.advance(edit self, kinetics: Kinetics, ramp: Ramp, end: F64, settings: Settings) {
+// `flow` runs in steadily between now and `end`.
+fn Vessel.advance(
+  edit self,
+  kinetics: Kinetics,
+  ramp: Ramp,
+  take flow: Portion,
+  end: F64,
+  settings: Settings,
+) {
   claim if succeeds { identical(@seconds, end) }
 
   // The step that's judged is as long as the one that was tried.
@@ -146,6 +156,13 @@ fn Vessel.advance(edit self, kinetics: Kinetics, ramp: Ramp, end: F64, settings:
   // Time is counted from `start`, so that tiny steps after a jump aren't lost in rounding.
   start = @seconds
   length = end - start
+
+  // A flow that's too brief to divide into steps goes in at once.
+  if length < least_flow_seconds {
+    @mix(flow, @liters + flow.liters)
+    flow = Portion {}
+  }
+
   var elapsed = 0.0
   while elapsed < length {
     invariant if last Vessel.accept_or_shrink(vessel, _, refused) returned false {
@@ -156,13 +173,22 @@ fn Vessel.advance(edit self, kinetics: Kinetics, ramp: Ramp, end: F64, settings:
 
     remaining = length - elapsed
     step = min(@next_step, remaining)
-    trial = rosenbrock.attempt(kinetics, @state, ramp.rest_after(elapsed), step, settings.tolerance)
+    inflow = flow.per_liter(@liters + elapsed / length * flow.liters, share: step / length)
+    trial = rosenbrock.attempt(
+      kinetics,
+      @state,
+      ramp.rest_after(elapsed),
+      step,
+      settings.tolerance,
+      inflow,
+    )
     if @accept_or_shrink(trial, step) {
       elapsed = if step == remaining { length } else { elapsed + step }
     }
   }
 
   @seconds = end
+  @liters += flow.liters
 }
 
 fn Vessel.obstacle(self, settings: Settings) -> Obstacle? {

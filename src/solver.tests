@@ -1,5 +1,6 @@
 import random
 import ./arrhenius { RateConstant }
+import ./dosing { Addition }
 import ./helpers { network_of, reaction }
 import ./network { Reaction }
 import ./temperature { Point }
@@ -209,4 +210,27 @@ test "species that decay past the smallest float don't stall the run" {
   }
 
   expect run(random_batch(5668), settings).samples[3].concentrations[3] == 0.0
+}
+
+fn feeding(liters: F64, species: Size, moles: F64, start: F64, end: F64) -> Dosing {
+  whole = Portion { liters, moles: Map.of_pairs([(species, moles)]) }
+  Dosing { additions: [Addition { name: "test", whole, start, end }] }
+}
+
+test "a flow between two samples goes in whole, however brief it is" {
+  (start, end) = each((0.0, 5e-324), (0.0, 1e-305), (0.0, 2e-200), (0.0, 1e-30), (5.0, 5.0 + 1e-12))
+  liters = each(0.0, 1e-3, 1e6)
+  network = network_of(["C", "C", "N"], [reaction([(1, 0)], [(1, 1)], 0.1)])
+  batch = Batch {
+    ..held(network, [1.0, 0.0, 3.0], [10.0]),
+    dosing: feeding(liters, 0, 2.0, start, end),
+  }
+
+  sample = run(batch).samples[0]
+  expect sample.liters == 1.0 + liters
+  expect is_close(
+    sample.concentrations[0] * sample.liters,
+    (-1.0).exp() + 2.0 * (0.1 * start - 1.0).exp(),
+  )
+  expect (sample.concentrations[2] * sample.liters).is_near(3.0, 1e-12)
 }

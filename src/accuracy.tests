@@ -1,13 +1,14 @@
 // Checks the curves of drawn recipes, against the plain model and against each other.
 
 import random
-import ./plain_model { PlainBatch, PlainReaction, Rate, species_count }
+import ./plain_model { PlainAddition, PlainBatch, PlainReaction, Rate, species_count }
 import ./recipe
+import ./rosenbrock { Tolerance }
 import ./solver
 
 const carbons = [1, 1, 1, 2, 2, 3]
 
-// The samples and the temperature program's points are drawn from these.
+// The samples, the temperature program's points and the additions' times are drawn from these.
 const times = [0.0, 1e-4, 0.02, 1.0, 10.0, 25.0, 40.0, 60.0]
 
 // Rate constants run from 1e-3 to 1e5.
@@ -41,6 +42,44 @@ fn draw_batch(edit rng: random.Rng) -> PlainBatch {
   }
 }
 
+// Solvents, solids and solutions, whose times often overlap or coincide.
+fn draw_addition(edit rng: random.Rng, moments: [F64]) -> PlainAddition {
+  first = moments[rng.below(moments.size)]
+  second = if rng.chance(0.3) { first } else { moments[rng.below(moments.size)] }
+  PlainAddition {
+    liters: if rng.chance(0.25) { 0.0 } else { 10.0.pow(3.0 * rng.float() - 2.0) },
+    moles: List.filled_by(species_count, _ => if rng.chance(0.7) { 0.0 } else { rng.float() }),
+    from: min(first, second),
+    to: max(first, second),
+  }
+}
+
+fn draw_fed_batch(edit rng: random.Rng, moments: [F64]) -> PlainBatch {
+  PlainBatch {
+    ..draw_batch(edit rng),
+    liters: 0.2 + 2.0 * rng.float(),
+    additions: List.filled_by(rng.between(1, 4), _ => draw_addition(edit rng, moments)),
+  }
+}
+
+fn addition_text(addition: PlainAddition, edit rng: random.Rng) -> Text {
+  var text = if rng.chance(0.5) { "{addition.liters} L" } else { "{1000.0 * addition.liters} mL" }
+  text += if addition.from == addition.to {
+    " at {addition.from} s"
+  } else {
+    " from {addition.from} s to {addition.to} s"
+  }
+
+  for species, moles in addition.moles {
+    if moles == 0.0 { continue }
+    as_concentration = addition.liters > 0.0 and rng.chance(0.5)
+    text += "; s{species} "
+      + if as_concentration { "{moles / addition.liters} mol/L" } else { "{moles} mol" }
+  }
+
+  text
+}
+
 // The same rate can be written in any of three ways.
 fn rate_text(rate: Rate, edit rng: random.Rng) -> Text {
   if rate.kilojoules == 0.0 {
@@ -69,12 +108,12 @@ fn recipe_text(batch: PlainBatch, sample_times: [F64], edit rng: random.Rng) -> 
     text += "\n"
   }
 
+  for at, addition in batch.additions { text += "add a{at}: {addition_text(addition, edit rng)}\n" }
+  if batch.liters is some(liters) { text += "volume {liters} L\n" }
   text
 }
 
-fn expect_agreement(seed: Int) {
-  var rng = random.new(seed)
-  batch = draw_batch(edit rng)
+fn expect_agreement(batch: PlainBatch, edit rng: random.Rng) {
   sample_times = times.filter(time => time == 0.0 or time == 60.0 or rng.chance(0.5))
   parsed = recipe.parse(recipe_text(batch, sample_times, edit rng), 1000)
   samples = solver.run(parsed.batch).samples
@@ -83,7 +122,8 @@ fn expect_agreement(seed: Int) {
   for at, wanted in batch.solve(times) {
     sample = samples.first_where(taken => taken.seconds == times[at]) else continue
     expect sample.kelvin.is_near(batch.heating_from(times[at]).0, 1e-10)
-    for place, found in sample.concentrations + sample.extents {
+    moles_through = sample.extents.map(extent => extent * sample.liters)
+    for place, found in sample.concentrations + moles_through + [sample.liters] {
       expect (found - wanted[place]).abs() <= 1e-6 * wanted[place].abs() + 1e-11
     }
   }
@@ -91,7 +131,56 @@ fn expect_agreement(seed: Int) {
 
 test "drawn stiff recipes give the plain model's concentrations and extents" {
   set_time_limit(120s)
-  expect_agreement(each(0..60))
+  var rng = random.new(each(0..60))
+  batch = draw_batch(edit rng)
+  expect_agreement(batch, edit rng)
+}
+
+test "drawn fed batches give the plain model's concentrations, extents and volumes" {
+  set_time_limit(120s)
+  var rng = random.new(each(0..40))
+  batch = draw_fed_batch(edit rng, times)
+  expect_agreement(batch, edit rng)
+}
+
+// Some of these are as close as a recipe's times can be, and one is after the batch ends.
+const close_times = [0.0, 1e-250, 1e-9, 7.0, 7.0000000000001, 7.001, 33.0, 60.0, 90.0]
+
+fn moles_by_the_books(batch: PlainBatch, sample: solver.Sample, species: Int) -> F64 {
+  var moles = batch.initial[species] * (batch.liters else 1.0)
+  for addition in batch.additions {
+    if addition.to <= sample.seconds {
+      moles += addition.moles[species]
+    } else if addition.from < sample.seconds {
+      moles += addition.moles[species] * (sample.seconds - addition.from)
+        / (addition.to - addition.from)
+    }
+  }
+
+  for at, reaction in batch.reactions {
+    made = reaction.right.count(other => other == species)
+      - reaction.left.count(other => other == species)
+    moles += F64(made) * sample.extents[at] * sample.liters
+  }
+
+  moles
+}
+
+test "the books add up at every sample, however brief the additions and loose the tolerance" {
+  set_time_limit(120s)
+  var rng = random.new(each(0..200))
+  batch = draw_fed_batch(edit rng, close_times)
+  sample_times = close_times.filter(time => time == 60.0 or (time < 60.0 and rng.chance(0.4)))
+  parsed = recipe.parse(recipe_text(batch, sample_times, edit rng), 1000)
+  loose = solver.Settings { tolerance: Tolerance { relative: 1e-3, absolute: 1e-9 } }
+  for sample in solver.run(parsed.batch, loose).samples {
+    // A fast cycle's extents are huge, and a float only holds 16 digits of each.
+    allowed = 1e-10 + 1e-13 * sample.liters * sample.extents.sum(extent => extent.abs())
+    for species, amount in sample.concentrations {
+      expect amount >= 0.0
+      expect (amount * sample.liters).is_near(moles_by_the_books(batch, sample, species), allowed)
+    }
+  }
 }
 
 // Rate constants run from 1e3 to 1e10 at `kelvin`.

@@ -9,28 +9,60 @@ pub data Rate { value: F64, kilojoules: F64 }
 // Each side lists its molecules one by one, so 2 A + B is [A, A, B].
 pub data PlainReaction { left: List<Int>, right: List<Int>, forward: Rate, backward: Rate? }
 
+// `moles` has an amount for every species. It goes in all at once if `from` and `to` are equal.
+pub data PlainAddition { liters: F64, moles: List<F64>, from: F64, to: F64 }
+
 pub data PlainBatch {
   initial: List<F64>,
   reactions: List<PlainReaction>,
   points: List<(F64, F64)>,  // seconds and kelvin
+  liters: F64? = none,
+  additions: List<PlainAddition> = [],
 }
+
+// What's done to the vessel in each second.
+data Forcing { warming: F64 = 0.0, liters: F64, moles: List<F64> }
 
 pub fn Rate.at(self, kelvin: F64) -> F64 {
   @value * (-1000.0 * @kilojoules / 8.314462618 * (1.0 / kelvin - 1.0 / 298.15)).exp()
 }
 
-// Returns the concentrations and then the extents, at each of the times. Those have to start at 0,
-// rise, and include every point of the temperature program.
+// Returns the concentrations, the extents in mol and then the volume, at each of the times. Those
+// have to start at 0, rise, and include every time in the temperature program and the additions.
 pub fn PlainBatch.solve(self, times: [F64]) -> List<List<F64>> {
-  var rows: List<List<F64>> = [@initial + List.filled(@reactions.size, 0.0)]
+  first = @initial + List.filled(@reactions.size, 0.0) + [@liters else 1.0]
+  var rows: List<List<F64>> = [@charged(first, 0.0)]
   for at in 1..times.size {
     (kelvin, warming) = @heating_from(times[at - 1])
-    var values = @follow(rows[at - 1] + [kelvin], warming, times[at] - times[at - 1])
+    forcing = Forcing { ..@feeding_from(times[at - 1]), warming }
+    var values = @follow(rows[at - 1] + [kelvin], forcing, times[at] - times[at - 1])
     _ = values.pop()
-    rows.push(values)
+    rows.push(@charged(values, times[at]))
   }
 
   rows
+}
+
+fn PlainBatch.charged(self, take row: List<F64>, now: F64) -> List<F64> {
+  for addition in @additions.filter(listed => listed.from == now and listed.to == now) {
+    before = row[row.size - 1]
+    after = before + addition.liters
+    for species, moles in addition.moles { row[species] = (row[species] * before + moles) / after }
+    row[row.size - 1] = after
+  }
+
+  row
+}
+
+fn PlainBatch.feeding_from(self, now: F64) -> Forcing {
+  running = @additions.filter(addition => addition.from <= now and now < addition.to)
+  Forcing {
+    liters: running.sum(flow => flow.liters / (flow.to - flow.from)),
+    moles: List.filled_by(
+      species_count,
+      species => running.sum(flow => flow.moles[species] / (flow.to - flow.from)),
+    ),
+  }
 }
 
 // Returns the temperature, and how fast it rises from then on.
@@ -46,9 +78,14 @@ pub fn PlainBatch.heating_from(self, now: F64) -> (F64, F64) {
 }
 
 // The rate laws. From here on, the temperature is the last of the values.
-fn PlainBatch.slopes(self, values: [F64], warming: F64) -> List<F64> {
+fn PlainBatch.slopes(self, values: [F64], forcing: Forcing) -> List<F64> {
   kelvin = values[values.size - 1]
+  liters = values[values.size - 2]
   var slopes = List.filled(values.size, 0.0)
+  for species, moles in forcing.moles {
+    slopes[species] = (moles - values[species] * forcing.liters) / liters
+  }
+
   for at, reaction in @reactions {
     var forward = reaction.forward.at(kelvin)
     var backward = reaction.backward?.at(kelvin) else 0.0
@@ -56,18 +93,19 @@ fn PlainBatch.slopes(self, values: [F64], warming: F64) -> List<F64> {
     for species in reaction.right { backward *= values[species] }
     for species in reaction.left { slopes[species] -= forward - backward }
     for species in reaction.right { slopes[species] += forward - backward }
-    slopes[species_count + at] = forward - backward
+    slopes[species_count + at] = (forward - backward) * liters
   }
 
-  slopes[values.size - 1] = warming
+  slopes[values.size - 2] = forcing.liters
+  slopes[values.size - 1] = forcing.warming
   slopes
 }
 
-fn PlainBatch.follow(self, take values: List<F64>, warming: F64, seconds: F64) -> List<F64> {
+fn PlainBatch.follow(self, take values: List<F64>, forcing: Forcing, seconds: F64) -> List<F64> {
   var left = seconds, step = 1e-7
   while left > 0.0 {
     step = min(step, left)
-    if @extrapolate(values, warming, step) is some(next) {
+    if @extrapolate(values, forcing, step) is some(next) {
       values = next
       left -= step
       step *= 1.5
@@ -81,11 +119,11 @@ fn PlainBatch.follow(self, take values: List<F64>, warming: F64, seconds: F64) -
 
 // Crosses a step in 1, 2, 3 and more Euler steps, and extrapolates to infinitely many (Richardson's
 // method). Returns none if that doesn't settle.
-fn PlainBatch.extrapolate(self, start: [F64], warming: F64, step: F64) -> List<F64>? {
-  columns = @jacobian_columns(start)
+fn PlainBatch.extrapolate(self, start: [F64], forcing: Forcing, step: F64) -> List<F64>? {
+  columns = @jacobian_columns(start, forcing)
   var coarser = List<List<F64>>()
   for count in 1..=7 {
-    var finer: List<List<F64>> = [@euler(start, warming, columns, step / F64(count), count)]
+    var finer: List<List<F64>> = [@euler(start, forcing, columns, step / F64(count), count)]
     for at, before in coarser {
       weight = F64(count - at - 1) / F64(at + 1)
       finer.push(
@@ -100,12 +138,12 @@ fn PlainBatch.extrapolate(self, start: [F64], warming: F64, step: F64) -> List<F
   none
 }
 
-fn PlainBatch.jacobian_columns(self, values: [F64]) -> List<List<F64>> {
-  here = @slopes(values, 0.0)
+fn PlainBatch.jacobian_columns(self, values: [F64], forcing: Forcing) -> List<List<F64>> {
+  here = @slopes(values, forcing)
   List.filled_by(values.size, column => {
     var nudged = copy values
     nudged[column] += 1e-7
-    there = @slopes(nudged, 0.0)
+    there = @slopes(nudged, forcing)
     List.filled_by(values.size, row => (there[row] - here[row]) / 1e-7)
   })
 }
@@ -114,7 +152,7 @@ fn PlainBatch.jacobian_columns(self, values: [F64]) -> List<List<F64>> {
 fn PlainBatch.euler(
   self,
   start: [F64],
-  warming: F64,
+  forcing: Forcing,
   columns: [List<F64>],
   step: F64,
   count: Int,
@@ -131,7 +169,7 @@ fn PlainBatch.euler(
 
   var values = copy start
   for _ in 0..count {
-    var change = @slopes(values, warming)
+    var change = @slopes(values, forcing)
     for row in 0..size {
       for at in 0..row { change[row] -= matrix[row][at] * change[at] }
     }

@@ -212,6 +212,7 @@ pub fn State.mixed_with(self, added: Portion) -> State {
 
 // Spreads what was in each liter over this many.
 fn State.dilute(edit self, liters: F64) {
+  if liters == 1.0 { return }
   for edit amount in @concentrations { amount /= liters }
   for edit extent in @extents { extent /= liters }
 }

@@ -36,10 +36,22 @@ pub fn Dosing.liters_at(self, seconds: F64) -> F64 {
   @start_liters + @additions.sum(addition => addition.whole.liters * addition.share_by(seconds))
 }
 
+pub spec fn no_change_between(additions: [Addition], from: F64, to: F64) -> Bool {
+  every addition in additions {
+    not (from < addition.start < to) and not (from < addition.end < to)
+  }
+}
+
 // Returns the next time that an addition starts or ends, or infinity if there is none.
 pub fn Dosing.next_change(self, seconds: F64) -> F64 {
+  claim if seconds < F64.infinity() { seconds < result }
+  claim no_change_between(@additions, seconds, result)
+
   var next = F64.infinity()
-  for addition in @additions {
+  for at, addition in @additions {
+    invariant if seconds < F64.infinity() { seconds < next }
+    invariant no_change_between(@additions[..at], seconds, next)
+
     if seconds < addition.start < next { next = addition.start }
     if seconds < addition.end < next { next = addition.end }
   }

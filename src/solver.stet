@@ -1,6 +1,6 @@
 // Runs a batch: chooses each step's size, retries the steps that won't do, and takes the samples.
 
-import ./dosing { Dosing, Portion }
+import ./dosing { Dosing, Portion, no_change_between }
 import ./kinetics { Kinetics }
 import ./network { Network }
 import ./rosenbrock { State, Tolerance, Trial }
@@ -62,6 +62,24 @@ pub fn run(batch: Batch, settings: Settings = Settings {}) -> Run {
       and every point in batch.program.points { not (stirred.seconds < point.seconds < end) }
   }
 
+  // No addition starts or ends inside a stretch, so each flow covers all of it or none.
+  claim before Vessel.advance(stirred, _, _, _, end, _) {
+    no_change_between(batch.dosing.additions, stirred.seconds, end)
+  }
+
+  // Wherever the vessel pauses, it's charged before it's sampled or goes on, and never twice.
+  claim before Vessel.advance(stirred, _, _, _, _, _) {
+    last Vessel.charge(charged, _) returned _ and charged.seconds == stirred.seconds
+  }
+
+  claim before Vessel.sample(sampled, _) {
+    last Vessel.charge(charged, _) returned _ and charged.seconds == sampled.seconds
+  }
+
+  claim before Vessel.charge(charged, _) {
+    if last Vessel.charge(earlier, _) returned _ { earlier.seconds < charged.seconds }
+  }
+
   kinetics = Kinetics(batch.network)
   extents = List.filled(batch.network.reactions.size, 0.0)
   var vessel = Vessel {
@@ -74,9 +92,11 @@ pub fn run(batch: Batch, settings: Settings = Settings {}) -> Run {
   var samples = List<Sample>()
   for seconds in batch.schedule.times {
     invariant every taken, sample in samples { sample.seconds == batch.schedule.times[taken] }
+    invariant last Vessel.charge(charged, _) returned _ and charged.seconds == vessel.seconds
 
     while vessel.seconds < seconds {
       invariant vessel.seconds <= seconds
+      invariant last Vessel.charge(charged, _) returned _ and charged.seconds == vessel.seconds
 
       (ramp, corner) = batch.program.ramp_from(vessel.seconds)
       change = batch.dosing.next_change(vessel.seconds)
@@ -89,14 +109,7 @@ pub fn run(batch: Batch, settings: Settings = Settings {}) -> Run {
       if end == change { vessel.next_step = first_step }
     }
 
-    // The time is read from the vessel, so that the claim is about where it really got to.
-    samples.push(Sample {
-      seconds: vessel.seconds,
-      kelvin: batch.program.kelvin_at(vessel.seconds),
-      liters: vessel.liters,
-      concentrations: vessel.state.concentrations,
-      extents: vessel.state.extents,
-    })
+    samples.push(vessel.sample(batch.program))
   }
 
   Run { samples, effort: vessel.effort }
@@ -110,6 +123,17 @@ type Vessel {
   effort: Effort = Effort {},
 }
   claim none_negative(@state.concentrations)
+
+// The time is read from the vessel, so that the claims are about where it really got to.
+fn Vessel.sample(self, program: Program) -> Sample {
+  Sample {
+    seconds: @seconds,
+    kelvin: program.kelvin_at(@seconds),
+    liters: @liters,
+    concentrations: @state.concentrations,
+    extents: @state.extents,
+  }
+}
 
 // Mixes in whatever is added at once at the vessel's time.
 fn Vessel.charge(edit self, dosing: Dosing) {

@@ -249,3 +249,17 @@ test "a frozen wait before the heat doesn't change what a batch makes" {
   delayed = PlainBatch { ..at_once, points: [(0.0, 100.0), (1e5, 100.0), (1e5, 420.0)] }
   expect_same_end(recipe_text(delayed, [2e5], edit rng), recipe_text(at_once, [1e5], edit rng))
 }
+
+test "a late charge into an empty vessel makes what it would have made at the start" {
+  set_time_limit(120s)
+  var rng = random.new(each(0..60))
+  at_once = draw_flash_batch(edit rng)
+  delayed = PlainBatch {
+    ..at_once,
+    initial: List.filled(species_count, 0.0),
+    liters: 1.0,
+    additions: [PlainAddition { liters: 0.0, moles: at_once.initial, from: 1e5, to: 1e5 }],
+  }
+
+  expect_same_end(recipe_text(delayed, [2e5], edit rng), recipe_text(at_once, [1e5], edit rng))
+}

@@ -278,3 +278,47 @@ test "a solid leaves an impurity that's exactly at the limit within it" (
   lines = "at 1 s\nspecies X N2 {share}e-2 mol/L\nvolume {volume} mL\nadd seed: 0 L at 1 s; B 1 mol"
   expect series(1e-3, lines, "X <= {share}e-2 mol/L").advice().starts_with("Best stop: 1 s,")
 }
+
+test "a plateau stops at its start, however it's diluted afterward" (share: Share, is_flow: Bool) {
+  when = if is_flow { "from 70 s to 290 s" } else { "at 100 s" }
+  advice = report_of("""
+    species A C4H8 1 mol/L
+    species P C4H8
+    reaction make: A -> P; k 1
+    volume 700 mL
+    add thin: {share}e-1 L {when}
+    temperature 25 C at 0 s
+    sample every 1 min until 5 min
+    product P
+    limit A <= 1 mol/L
+    """)
+    .advice()
+  expect advice.starts_with("Best stop: 60 s, with 0.7 mol of P.")
+}
+
+type Second = Int where 0 <= it <= 4
+
+test "each addition that's unfinished at the stop is named, in the recipe's order" (
+  plan: List<(Second, Second)>,
+) {
+  var lines = "at 2 s\nvolume 1 L", wanted = List<Text>()
+  for at, (start, length) in plan {
+    when = if length == 0 { "at {start} s" } else { "from {start} s to {start + length} s" }
+    lines += "\nadd a{at}: 1 mL {when}"
+    if start + length <= 2 { continue }
+    percent = match (start, length) {
+      (0, 3) => "66.6667"
+      (0, 4) | (1, 2) => "50"
+      (1, 3) => "33.3333"
+      (1, 4) => "25"
+      else => "0"
+    }
+
+    wanted.push("By then, {percent}% of a{at} has gone in.")
+  }
+
+  wanted.push("That's the last sample, so a longer batch may give more.")
+  advice = series(1e-3, lines, "C <= 1 mol/L").advice()
+  expect advice.starts_with("Best stop: 2 s,")
+    and advice.lines()[2..].join("\n") == wanted.join("\n")
+}

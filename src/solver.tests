@@ -234,3 +234,21 @@ test "a flow between two samples goes in whole, however brief it is" {
   )
   expect (sample.concentrations[2] * sample.liters).is_near(3.0, 1e-12)
 }
+
+test "a fed reagent is used up as it comes, until what it reacts with runs out" {
+  k = each(1e3, 1e9, 1e12)
+  network = network_of(["H", "N", "NH"], [reaction([(1, 0), (1, 1)], [(1, 2)], k)])
+  batch = Batch {
+    ..held(network, [0.0, 1.0, 0.0], [2e4, 2e4 + 1e-9, 5e4]),
+    dosing: feeding(1.0, 0, 4.0, 1e4, 9e4),
+  }
+
+  // Halfway to the end point, the reaction's rate matches the feed of 5e-5 mol/s.
+  [halfway, just_after, past] = run(batch).samples else panic("there are three samples")
+  steady = 5e-5 / (k * 0.5)
+  for sample in [halfway, just_after] {
+    expect sample.concentrations[0].is_near(steady, 1e-6 * steady + Tolerance {}.absolute)
+  }
+
+  expect is_close(past.concentrations[0], 1.0 / 1.5) and past.concentrations[1] < 1e-20
+}

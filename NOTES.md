@@ -31,4 +31,5 @@ None.
 - A sample at the time of an `at` shows the vessel just after it, even at time 0. So that addition is finished at a stop there, as is a flow that ends there.
 - The share of an addition that has gone in is rounded to six digits, so one that's all but finished can say 100%.
 - An `add` with no `volume` line is refused at the first `add`. One with no volume and no species is allowed, and adds nothing.
-- A run that the solver gives up on prints no results.
+- A flow that lasts less than 1e-200 s goes in at once.
+- A run that the solver gives up on prints no results. It gives up if the volume or the moles of a species overflow a float.

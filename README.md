@@ -1,6 +1,6 @@
 # Stiff Reaction Batch
 
-Turns a reaction list into concentration curves, shows how much material passed through each reaction, and picks the sampled time with the most product within an impurity limit. It uses RODAS4, an implicit Rosenbrock method, with exact derivatives built from the list.
+Turns a reaction list into concentration curves, shows how much material passed through each reaction, and picks the sampled time with the most product within an impurity limit. Reagents can be fed or charged while the batch runs. It uses RODAS4, an implicit Rosenbrock method, with exact derivatives built from the list.
 
     stet build
     tmp/main examples/alkylation.txt
@@ -38,19 +38,45 @@ The report has a table of concentrations and one of reactions, and ends with:
 - **The temperature** starts at time 0, runs straight from each point to the next, and holds after the last. Two points at one time make a jump.
 - **Samples** from all lines are merged, with one at time 0. The batch ends at the last.
 - **The limit** is on a sum of species, in mol/L or as in `limit tar + A <= 2% of product`, by moles.
-- **Units** are ns, us, ms, s, min and h; C and K; and J/mol, kJ/mol and kcal/mol.
+- **Units** are ns, us, ms, s, min and h; C and K; L and mL; and J/mol, kJ/mol and kcal/mol.
+
+## Adding reagents while the batch runs
+
+These lines can go anywhere in a recipe. examples/fed.txt is a whole fed batch.
+
+    volume 2 L
+    add dose:  500 mL from 10 min to 70 min; B 2 mol/L; W 0.1 mol
+    add rinse: 100 mL at 90 min
+    add seed:  0 L at 2 h; P 0.01 mol
+
+- **`volume`** gives the starting volume, once, above zero. An `add` needs it.
+- **An addition** has a name of its own, a volume, and any number of declared species, each once. Give each as its concentration in the addition, or as its whole amount in mol. With no species it's solvent. With a volume of 0 it's a solid, whose species have to be in mol.
+- **`from … to`** flows in at a steady rate, and has to end later than it starts. **`at`** goes in all at once, and a sample at that time shows the vessel just after it, even at time 0.
+- Volumes add up, mixing is instant, and rates follow the concentrations as they're diluted. Additions don't change the temperature.
+- Additions may overlap or coincide, and may be listed in any order. They make no samples, and the last sample ends the batch even during or before one.
+
+With a `volume` line, the results change:
+- The best stop has the most moles of product, since dilution loses none. That goes for ties and for "Too close to call" too. The limit is still judged on each sample's concentrations.
+- The table of concentrations gains `V/L`. The material through each reaction and the product in the advice are in mol, and show as `trace` when, divided by the sample's volume, they would.
+- The CSV gains `volume_L`, and its `through:` columns become `through_mol:`.
+- The advice has a line for each addition that's unfinished at the stop:
+
+      Best stop: 140 min, with 0.506376 mol of PAA.
+      The impurity is then 0.0434736 mol/L, which meets dimer <= 10% of product.
+      By then, 77.7778% of dose has gone in.
+      By then, 0% of rinse has gone in.
 
 ## Options
 
 `--rtol` (1e-8) and `--atol` (1e-20 mol/L) set the error allowed in each step. Amounts below `--atol` aren't resolved, and show as `trace`, so keep it far below any amount that matters, such as an autocatalyst's seed. `--max-steps` (1,000,000) says when to give up. `--no-steps` leaves the line of solver steps out of the report, so that two reports can be compared line by line. A recipe of `-` is standard input.
 
-The exit code is 0 for a report, even one that finds no stop, 1 for a refused recipe, 2 for a bad option or a failure to read or write, and 3 if the solver gives up.
+The exit code is 0 for a report, even one that finds no stop, 1 for a refused recipe, 2 for a bad option or a failure to read or write, and 3 if the solver gives up or an amount is too large to compute.
 
 ## Limits of accuracy
 
 The report gives no warning of these. To check a result, run it again with a much smaller `--rtol` and `--atol`.
 - **Amounts below `--atol`** can be wrong by many powers of ten, and so can whatever depends on them: a limit that low, a percentage of a trace of product, or an autocatalyst that grows from there. One that has all but died out may come back far too soon, whatever `--atol` is.
-- **A sample very near the limit** can be judged wrongly, since amounts are only good to about `--rtol`, or less.
+- **A sample very near the limit** can be judged wrongly, since amounts are only good to about `--rtol`, or less. One that's diluted to exactly the limit may be rounded over it, and be too close to call.
 - **Oscillations** that set in during a batch can start late, or be missed if they're very fast.
 - **In a loop of fast reversible reactions,** the net amount through each depends on the last digits of the rate constants. Rounding alone can move it by 1e-5 mol/L in a day, and rounded constants can drive huge amounts around the loop. The concentrations aren't sensitive to this.
 
@@ -58,14 +84,16 @@ The report gives no warning of these. To check a result, run it again with a muc
 
 Proved, for every input:
 - **Balance.** A reaction is added to the network if and only if each kind of atom and the charge balance exactly. Reading the formulas and equations is only tested, on drawn recipes with brackets, charges and coefficients.
-- **Negative concentrations.** Every step is checked, so the solver never keeps one that has a negative concentration, and no sample has one. After a step is refused, the next try is shorter and starts from the same concentrations, unless the solver gives up. That runs get to their end, and that a step doesn't hide a negative by rounding it up, is only tested.
+- **Negative concentrations.** Every step and every charge is checked, so the solver never keeps one that has a negative concentration, and no sample has one. After a step is refused, the next try is shorter and starts from the same concentrations, unless the solver gives up. That runs get to their end, and that a step doesn't hide a negative by rounding it up, is only tested.
 - **Time.** The sample times rise, and are just those that the recipe's reader asks for. Each sample is taken when the solver's clock shows its time. A temperature program starts at 0 and never goes back, and the solver pauses at each of its points on the way. Reading the times, the temperature between points, and that the steps add up to the time on the clock are only tested.
-- **The stop.** The chosen sample meets the limit, and no sample within the limit has more product by over a part in a billion. It's the earliest such sample, and none is chosen only when none meets the limit. This is about the computed concentrations. Reading the limit is only tested. So is the check in exact decimals, which decides when floats put a sample over the limit by a part in a trillion or less.
+- **Pausing for additions.** The solver pauses at the start and the end of every addition on the way, however brief it is. At time 0 and at each pause, it looks for additions that go in at once exactly one time, before it takes a sample or goes on. That the right ones and the right amounts then go in, and flow in between pauses, is only tested, as is reading them.
+- **The stop.** The chosen sample meets the limit, and no sample within the limit has more moles of product by over a part in a billion. It's the earliest such sample, and none is chosen only when none meets the limit. This is about the computed concentrations and volumes. Reading the limit is only tested. So is the check in exact decimals, which decides when floats put a sample over the limit by a part in a trillion or less.
 - **The advice.** If any sample meets the limit, the advice gives the time of one that does. Otherwise it says that none does. That this is the chosen sample, how its time and unit are written, and the rest of the report and the CSV are only tested, on drawn batches in seconds, minutes and hours.
 
 Only tested:
-- Accuracy, against exact formulas, Robertson's published solution and a separate solver in test/. On drawn recipes, with rate constants from 1e-3 to 1e5, ramps and jumps, every concentration and extent has to match a plain model to a part in a million, plus 1e-11 mol/L. With constants up to 1e10, a quench has to end the same with more samples, and a jump in temperature the same without the cold wait before it.
-- That the advice names a better sample that's too close to the limit to call.
+- Accuracy, against exact formulas, Robertson's published solution and separate solvers in test/. On drawn recipes, with rate constants from 1e-3 to 1e5, ramps, jumps and additions, every concentration, extent and volume has to match a plain model to a part in a million, plus 1e-11 mol/L, mol or L. With constants up to 1e10, a quench has to end the same with more samples, and a jump in temperature or a charge the same without the wait before it.
+- That the advice names a better sample that's too close to the limit to call, and each addition that's unfinished at the stop.
 - That atoms are conserved, and that concentrations agree with what passed through the reactions, on random stiff networks.
+- That the moles of each species are what the vessel began with, plus what was added, plus what its reactions made, less what they used. This is tested on drawn fed batches, whose flows and samples are as close as times can be.
 
-Checked at run time: that the reader passes on no negative time or starting amount, and only species that exist. A failed check would stop the program. It isn't proved never to panic.
+Checked at run time: that the reader passes on no negative time or starting amount, no addition that ends before it starts, and only species that exist. A failed check would stop the program. It isn't proved never to panic.

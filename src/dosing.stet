@@ -48,10 +48,7 @@ pub fn Dosing.next_change(self, seconds: F64) -> F64 {
   claim no_change_between(@additions, seconds, result)
 
   var next = F64.infinity()
-  for at, addition in @additions {
-    invariant if seconds < F64.infinity() { seconds < next }
-    invariant no_change_between(@additions[..at], seconds, next)
-
+  for addition in @additions {
     if seconds < addition.start < next { next = addition.start }
     if seconds < addition.end < next { next = addition.end }
   }

@@ -135,12 +135,13 @@ fn Vessel.sample(self, program: Program) -> Sample {
   }
 }
 
-// Mixes in whatever is added at once at the vessel's time.
+// Mixes in whatever is added at once at the vessel's time. The volume is worked out afresh, so that
+// rounding doesn't build up in it.
 fn Vessel.charge(edit self, dosing: Dosing) {
   @mix(dosing.charge_at(@seconds), dosing.liters_at(@seconds))
 }
 
-// `liters` is the volume afterward. Working that out afresh keeps rounding from building up in it.
+// `liters` is the volume afterward.
 fn Vessel.mix(edit self, portion: Portion, liters: F64) {
   mixed = @state.mixed_with(portion.per_liter(@liters))
   if not mixed.concentrations.all(amount => amount >= 0.0 and (amount * liters).is_finite()) {

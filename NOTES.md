@@ -1,7 +1,8 @@
 # Notes
 
 ## Open questions about the spec
-None.
+1. What should a reaction do when a reactant of order 0 runs out? The ticket says that the rate doesn't depend on it, but going on would break rule 2 or rule 5. For now the reaction stops, and then goes only as fast as that reactant arrives.
+2. Should a catalyst of order 0 have to be there at all? For now it needn't, since the ticket says that the rate doesn't depend on it and no rule is broken. So its reaction runs even before it's added.
 
 ## Rules that must always hold
 1. A reaction whose atoms or charges don't balance exactly is refused, and one that balances isn't refused as unbalanced.
@@ -11,6 +12,8 @@ None.
 5. The books add up: at every sample, the moles of each species are what the vessel began with, plus what has been added, plus what its reactions made, less what they used. No addition is missed or counted twice, however brief it is and wherever the samples fall.
 6. The curves follow the rate laws, the temperature program and the dilution, even when some reactions are millions of times faster than others.
 7. A recipe with no `volume` line gives the same answers as it did before there were additions.
+8. An order changes only how fast a reaction runs. What it uses and makes is still what its equation says, so it never runs on a reactant that's used up.
+9. A recipe with no orders gives the same answers as it did before there were orders.
 
 ## Other rules that a user would notice
 - The limit is on the sum of the species that the chemist names, in mol/L or as a molar percentage of the product. It's judged on each sample's concentrations, so dilution can bring a batch back within it.
@@ -27,6 +30,7 @@ None.
 - A sample at a jump in temperature shows the temperature after it.
 - A `sample every` line that would bring the samples above `--max-steps` is refused, since each needs a step. A time that two lines ask for counts twice.
 - Coefficients are whole numbers up to 65,535, and a formula's counts and charge fit in 32 bits. A count can't begin with 0, so `C02` is refused.
+- An order is written in digits alone, like a coefficient, so `1.0` and `+1` are refused.
 - Only additions change the volume, and nothing leaves the vessel. Neither they nor heats of reaction change its temperature.
 - A sample at the time of an `at` shows the vessel just after it, even at time 0. So that addition is finished at a stop there, as is a flow that ends there.
 - The share of an addition that has gone in is rounded to six digits, so one that's all but finished can say 100%.

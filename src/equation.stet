@@ -1,4 +1,5 @@
-// Reads a reaction, such as `dimerize: 2 A <=> B; k 0.1 at 25 C Ea 60 kJ/mol; reverse k 1e-3`.
+// Reads a reaction, such as `dimerize: 2 A <=> B; k 0.1 at 25 C Ea 60 kJ/mol; reverse k 1e-3` or
+// `decompose: 2 H2O2 -> 2 H2O + O2; k 1e-4; order H2O2 1`.
 
 import ./arrhenius { RateConstant }
 import ./network { Reaction, Term }
@@ -23,16 +24,32 @@ pub fn parse(text: Str, positions: Map<Text, Size>) -> Reaction {
   }
 
   if equation[arrow] == "<=>" {
+    if parts[2..].any(part => part.first() == "order") {
+      fail mistake("a reaction with <=> can't have orders, so write it as two with ->")
+    }
+
     if parts.size != 3 or parts[2].first() != "reverse" {
       fail mistake("a reaction with <=> has two rates, as in '; k 0.1; reverse k 0.2'")
     }
 
     reaction.backward = parse_rate(parts[2][1..])
-  } else if parts.size != 2 {
-    fail mistake("a reaction with -> has one rate")
+  } else {
+    for part in parts[2..] { add_order(edit reaction, part, positions) }
   }
 
   reaction
+}
+
+fn add_order(edit reaction: Reaction, words: [Str], positions: Map<Text, Size>) {
+  ["order", name, number] = words
+    else fail mistake("a reaction with -> has one rate, and then only orders, as in '; order A 1'")
+  species = find_species(name, positions)
+  if not reaction.reactants.any(term => term.species == species) {
+    fail mistake("'{name}' can't have an order, since it isn't on the left")
+  }
+
+  if reaction.orders.has(species) { fail mistake("'{name}' already has an order") }
+  reaction.orders[species] = parse_order(number)
 }
 
 pub fn find_species(name: Str, positions: Map<Text, Size>) -> Size {
@@ -58,6 +75,11 @@ fn parse_side(words: [Str], positions: Map<Text, Size>) -> List<Term> {
 fn parse_coefficient(text: Str) -> u16 {
   if text.to_u64() is some(number) and 1 <= number <= u16.max_value() { return u16(number) }
   fail mistake("'{text}' isn't a coefficient, which is a whole number from 1 to 65,535")
+}
+
+fn parse_order(text: Str) -> u16 {
+  if text.to_u64() is some(number) and number <= u16.max_value() { return u16(number) }
+  fail mistake("'{text}' isn't an order, which is a whole number from 0 to 65,535")
 }
 
 fn parse_rate(words: [Str]) -> RateConstant {

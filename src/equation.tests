@@ -33,3 +33,28 @@ test "each mistake is named" {
   expect complaint("r: A -> A; k 1; reverse k 1").contains("has one rate")
   expect complaint("r: A <=> A; k 1{each("", ";", "; k 1")}").contains("has two rates")
 }
+
+test "orders follow any form of rate, in any sequence" {
+  rate = each("k 2", "k 2 at 25 C Ea 5 kJ/mol", "A 2 Ea 5 kJ/mol")
+  plain = "r: A + H+ + 2 A -> 1,4-diol; {rate}"
+  orders = each("; order A 65535; order H+ 0", ";order H+ 0 ;order A 65535")
+  expect parse("{plain}{orders}", positions)
+    == Reaction { ..parse(plain, positions), orders: Map.of_pairs([(0, 65535), (1, 0)]) }
+}
+
+test "each mistake in an order is named" {
+  start = "r: A -> H+; k 1; order"
+  expect complaint("{start} H+ 1") == "'H+' can't have an order, since it isn't on the left"
+  expect complaint("{start} B 1") == "there's no species named 'B'"
+  expect complaint("{start} A {each(0, 1)}; order A 1") == "'A' already has an order"
+  expect complaint("{start} A {each("0.5", "-1", "65536", "1.0", "+1", "two")}")
+    .contains("isn't an order")
+  expect complaint("{start}{each("", " A", " A 1 2", " A 1;", " A 1; k 1")}")
+    .contains("as in '; order A 1'")
+}
+
+test "an order can't come before the rate, or be on a reversible reaction" {
+  expect complaint("r: A -> H+; order A 1{each("", "; k 1")}").contains("expected a rate")
+  expect complaint("r: A <=> H+; k 1; {each("reverse k 1; order A 1", "order A 1; reverse k 1")}")
+    == "a reaction with <=> can't have orders, so write it as two with ->"
+}

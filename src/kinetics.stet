@@ -1,12 +1,15 @@
-// Mass-action rates and their exact derivatives, built from a network's reaction list.
+// Rate laws and their exact derivatives, built from a network's reaction list.
 // Concentrations are in mol/L, and rates in mol/(L s).
 
 import ./arrhenius { RateConstant }
 import ./linear { Pattern }
 import ./network { Network, Reaction, Term }
 
+// A concentration to a power, in a rate law. One of order 0 is left out, since it's always 1.
+data Factor { species: Size, order: u16 }
+
 // One direction of a reaction. `sign` is 1 for the forward one, and -1 for the backward one.
-type Direction { reaction: Size, sign: F64, constant: RateConstant, reactants: List<Term> }
+type Direction { reaction: Size, sign: F64, constant: RateConstant, factors: List<Factor> }
 
 // How many moles of a species a mole of reaction makes. It's negative for one that's used up.
 pub data Change { species: Size, moles: F64 }
@@ -29,23 +32,40 @@ pub fn Kinetics.new(network: Network) -> Kinetics {
       reaction,
       sign: 1.0,
       constant: listed.forward,
-      reactants: listed.reactants,
+      factors: factors_of(listed.reactants, listed.orders),
     })
 
     if listed.backward is some(constant) {
-      directions.push(Direction { reaction, sign: -1.0, constant, reactants: listed.products })
+      factors = factors_of(listed.products, Map())
+      directions.push(Direction { reaction, sign: -1.0, constant, factors })
     }
   }
 
   changes = network.reactions.map(net_changes)
   var places = List<(Size, Size)>()
   for direction in directions {
-    for term in direction.reactants {
-      for change in changes[direction.reaction] { places.push((change.species, term.species)) }
+    for factor in direction.factors {
+      for change in changes[direction.reaction] { places.push((change.species, factor.species)) }
     }
   }
 
   Kinetics { directions, changes, pattern: Pattern(network.species.size, places) }
+}
+
+// An order stands in for all of its species' terms. Any other term has its coefficient as its
+// order.
+fn factors_of(side: [Term], orders: Map<Size, u16>) -> List<Factor> {
+  var factors = List<Factor>()
+  for term in side {
+    if orders.has(term.species) { continue }
+    factors.push(Factor { species: term.species, order: term.coefficient })
+  }
+
+  for species, order in orders {
+    if order > 0 { factors.push(Factor { species, order }) }
+  }
+
+  factors
 }
 
 // A catalyst is left out, so that rounding can't change how much of it there is.
@@ -92,20 +112,20 @@ pub fn Kinetics.most_halvings(self, from_kelvin: F64, to_kelvin: F64) -> F64 {
 pub fn Kinetics.derivatives(self, concentrations: [F64], kelvin: F64) -> Derivatives {
   var by_concentration = List<Partial>(), by_kelvin = List.filled(@changes.size, 0.0)
   for direction in @directions {
-    terms = direction.reactants
+    factors = direction.factors
     by_kelvin[direction.reaction] += direction.sign * direction.constant.slope_at(kelvin)
-      * mass_action(terms, concentrations)
+      * product_of(factors, concentrations)
 
     // This is the product rule. Dividing the rate by a concentration would break down at zero.
     k = direction.sign * direction.constant.at(kelvin)
-    for at, term in terms {
-      order = Int(term.coefficient)
-      own = F64(order) * concentrations[term.species].powi(order - 1)
+    for at, factor in factors {
+      order = Int(factor.order)
+      own = F64(order) * concentrations[factor.species].powi(order - 1)
       others =
-        mass_action(terms[..at], concentrations) * mass_action(terms[at + 1..], concentrations)
+        product_of(factors[..at], concentrations) * product_of(factors[at + 1..], concentrations)
       by_concentration.push(Partial {
         reaction: direction.reaction,
-        species: term.species,
+        species: factor.species,
         value: k * own * others,
       })
     }
@@ -125,7 +145,7 @@ pub fn Kinetics.diluted_rates(self, concentrations: [F64], kelvin: F64, liters: 
 pub fn Kinetics.by_volume(self, concentrations: [F64], kelvin: F64) -> List<F64> {
   var slopes = List.filled(@changes.size, 0.0)
   for direction in @directions {
-    order = direction.reactants.sum(term => Int(term.coefficient))
+    order = direction.factors.sum(factor => Int(factor.order))
     slopes[direction.reaction] += direction.sign * F64(1 - order)
       * direction.rate(concentrations, kelvin)
   }
@@ -158,14 +178,12 @@ pub fn Kinetics.change_from(self, extents: [F64], take fed: List<F64>) -> List<F
 }
 
 fn Direction.rate(self, concentrations: [F64], kelvin: F64) -> F64 {
-  @constant.at(kelvin) * mass_action(@reactants, concentrations)
+  @constant.at(kelvin) * product_of(@factors, concentrations)
 }
 
-fn mass_action(terms: [Term], concentrations: [F64]) -> F64 {
+fn product_of(factors: [Factor], concentrations: [F64]) -> F64 {
   var product = 1.0
-  for term in terms {
-    product *= concentrations[term.species].powi(term.coefficient)
-  }
+  for factor in factors { product *= concentrations[factor.species].powi(factor.order) }
 
   product
 }

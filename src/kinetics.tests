@@ -1,10 +1,11 @@
 import ./helpers { network_of, reaction }
 
 // 2 NO + O2 <=> 2 NO2, and NO + NO + Pt -> N2 + O2 + Pt.
-fn example() -> Kinetics {
+fn example(splitting_orders: [(Size, u16)] = []) -> Kinetics {
   var oxidation = reaction([(2, 0), (1, 1)], [(2, 2)], 3.0, 0.5)
   oxidation.forward = RateConstant { value: 3.0, reference_kelvin: 300.0, activation_energy: 4e4 }
-  splitting = reaction([(1, 0), (1, 0), (1, 4)], [(1, 3), (1, 1), (1, 4)], 0.25)
+  var splitting = reaction([(1, 0), (1, 0), (1, 4)], [(1, 3), (1, 1), (1, 4)], 0.25)
+  splitting.orders = Map.of_pairs(splitting_orders)
   Kinetics(network_of(["NO", "O2", "NO2", "N2", "Pt"], [oxidation, splitting]))
 }
 
@@ -13,8 +14,21 @@ test "rates follow mass action" {
   expect example().gross_rates([2.0, 5.0, 4.0, 9.0, 3.0], 300.0) == [68.0, 3.0]
 }
 
+test "an order is its species' whole power, and the other reactants keep theirs" {
+  amounts = [2.0, 5.0, 4.0, 9.0, 3.0]
+  expect example([(0, 1)]).net_rates(amounts, 300.0) == [52.0, 0.25 * 2.0 * 3.0]
+  expect example([(0, 0)]).net_rates(amounts, 300.0) == [52.0, 0.25 * 3.0]
+  expect example([(4, 3)]).net_rates(amounts, 300.0) == [52.0, 0.25 * 4.0 * 27.0]
+  expect example([(4, 0), (0, 0)]).net_rates(amounts, 300.0) == [52.0, 0.25]
+}
+
+fn each_example() -> Kinetics {
+  each(example(), example([(0, 0)]), example([(0, 1), (4, 0)]), example([(4, 2), (0, 3)]))
+}
+
 test "species change by their coefficients, and a catalyst doesn't" {
-  expect example().change_from([1.0, 10.0], List.filled(5, 0.0)) == [-22.0, 9.0, 2.0, 10.0, 0.0]
+  expect each_example().change_from([1.0, 10.0], List.filled(5, 0.0))
+    == [-22.0, 9.0, 2.0, 10.0, 0.0]
 }
 
 test "a small change survives huge ones that cancel" {
@@ -26,7 +40,7 @@ test "a small change survives huge ones that cancel" {
 }
 
 test "derivatives match finite differences, even at zero" (amounts: [u8; 5]) {
-  kinetics = example()
+  kinetics = each_example()
   at = amounts.map(amount => F64(amount) / 100.0)
   exact = kinetics.derivatives(at, 310.0)
   for index in 0..2 {
@@ -45,7 +59,7 @@ test "derivatives match finite differences, even at zero" (amounts: [u8; 5]) {
 }
 
 test "the derivatives by the volume match finite differences" (amounts: [u8; 5]) {
-  kinetics = example()
+  kinetics = each_example()
   at = amounts.map(amount => F64(amount) / 100.0)
   above = kinetics.diluted_rates(at, 310.0, 1.0 + 1e-6)
   below = kinetics.diluted_rates(at, 310.0, 1.0 - 1e-6)

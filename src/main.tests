@@ -430,3 +430,180 @@ test "a bad addition is refused at its line" with scenarios {
       }
   })
 }
+
+test "peroxide decomposes at first order, and is used at twice the rate" with scenarios {
+  input = """
+    species H2O2 H2O2 2.06 mol/L
+    species H2O H2O
+    species O2 O2
+    reaction decompose: 2 H2O2 -> 2 H2O + O2; k 1e-4; order H2O2 1
+    temperature 25 C at 0 min
+    sample every 30 min until 2 h
+    product O2
+    limit H2O <= 1.4 mol/L
+    """
+  stdout = """
+    Concentrations (mol/L)
+    time/min   T/C      H2O2       H2O        O2  limit
+           0  25.0      2.06         0         0  ok
+          30  25.0   1.43721  0.622787  0.311393  ok
+          60  25.0   1.00271   1.05729  0.528645  ok
+          90  25.0  0.699567   1.36043  0.680217  ok <- stop
+         120  25.0  0.488071   1.57193  0.785964  over
+
+    Material through each reaction (mol/L)
+    reaction   by 90 min  by 120 min
+    decompose   0.680217    0.785964
+
+    Best stop: 90 min, with 0.680217 mol/L of O2.
+    The impurity is then 1.36043 mol/L, which meets H2O <= 1.4 mol/L.
+
+    """
+  with_tool(() => {
+    expect run_command("--no-steps -", input: input) == CommandResult { exit_code: 0, stdout }
+  })
+}
+
+test "a base of order 0 is used up without setting the pace, on a ramp" with scenarios {
+  input = """
+    species aniline C6H5NH2 1 mol/L
+    species BnBr C6H5CH2Br 1.13 mol/L
+    species base N(C2H5)3 2.4 mol/L
+    species mono C6H5NHC7H7
+    species di C6H5N(C7H7)2
+    species salt HN(C2H5)3Br
+    reaction alkylate: aniline + BnBr + base -> mono + salt; k 1e-4 at 25 C Ea 50 kJ/mol; order base 0
+    reaction overreact: mono + BnBr + base -> di + salt; A 1.1e7 Ea 70 kJ/mol; order base 0
+    temperature 25 C at 0 min
+    temperature 60 C at 30 min
+    sample every 20 min until 100 min
+    product mono
+    limit di <= 8% of product
+    """
+  stdout = """
+    Concentrations (mol/L)
+    time/min   T/C   aniline      BnBr     base      mono         di      salt  limit
+           0  25.0         1      1.13      2.4         0          0         0  ok
+          20  48.3  0.758368  0.885103   2.1551  0.238368  0.0032644  0.244897  ok
+          40  60.0  0.423512  0.518284  1.78828  0.541259  0.0352286  0.611716  ok <- stop
+          60  60.0  0.279056  0.338708  1.60871  0.650595  0.0703484  0.791292  over
+          80  60.0  0.209651   0.24234  1.51234  0.693039  0.0973109   0.88766  over
+         100  60.0   0.16997  0.182004    1.452  0.712065   0.117965  0.947996  over
+
+    Material through each reaction (mol/L)
+    reaction   by 40 min  by 100 min
+    alkylate    0.576488     0.83003
+    overreact  0.0352286    0.117965
+
+    Best stop: 40 min, with 0.541259 mol/L of mono.
+    The impurity is then 0.0352286 mol/L, which meets di <= 8% of product.
+
+    """
+  with_tool(() => {
+    expect run_command("--no-steps -", input: input) == CommandResult { exit_code: 0, stdout }
+  })
+}
+
+test "an order covers a species that's named twice, and may be a catalyst's" with scenarios {
+  input = """
+    species A C2H4 1 mol/L
+    species H+ H^+ 0.2 mol/L
+    species P C4H8
+    species Q C4H8
+    reaction pair: A + A + H+ -> P + H+; k 0.01; order H+ 2; order A 1
+    reaction shift: P -> Q; k 3e-4; order P 2
+    temperature 40 C at 0 min
+    sample every 15 min until 1 h
+    product P
+    limit Q <= 0.07 mol/L
+    """
+  stdout = """
+    Concentrations (mol/L)
+    time/min   T/C          A   H+         P           Q  limit
+           0  40.0          1  0.2         0           0  ok
+          15  40.0   0.486752  0.2  0.249806  0.00681754  ok
+          30  40.0   0.236928  0.2  0.348868   0.0326682  ok
+          45  40.0   0.115325  0.2  0.373633   0.0687044  ok <- stop
+          60  40.0  0.0561348  0.2  0.365977    0.105956  over
+
+    Material through each reaction (mol/L)
+    reaction  by 45 min  by 60 min
+    pair       0.442337   0.471933
+    shift     0.0687044   0.105956
+
+    Best stop: 45 min, with 0.373633 mol/L of P.
+    The impurity is then 0.0687044 mol/L, which meets Q <= 0.07 mol/L.
+
+    """
+  with_tool(() => {
+    expect run_command("--no-steps -", input: input) == CommandResult { exit_code: 0, stdout }
+  })
+}
+
+test "orders work with additions" with scenarios {
+  input = """
+    species A C2H4 1 mol/L
+    species B H2O 1.5 mol/L
+    species P C2H6O
+    species D C4H10O
+    reaction hydrate: A + B -> P; k 5e-4; order B 0
+    reaction ether: P + A -> D; k 2e-4
+    volume 2 L
+    add dose: 1 L from 10 min to 70 min; A 1.06 mol/L
+    add rinse: 500 mL at 40 min
+    temperature 25 C at 0 min
+    sample every 20 min until 80 min
+    product P
+    limit D <= 10% of product
+    """
+  stdout = """
+    Concentrations (mol/L)
+    time/min   T/C      V/L         A         B         P          D  limit
+           0  25.0        2         1       1.5         0          0  ok
+          20  25.0  2.16667  0.548933  0.964048  0.385453  0.0351148  ok <- stop
+          40  25.0        3  0.278485  0.497386  0.440379  0.0622346  over
+          60  25.0  3.33333  0.198367  0.314632  0.504104  0.0812647  over
+          80  25.0      3.5  0.120744  0.201615  0.557514  0.0980138  over
+
+    Material through each reaction (mol)
+    reaction  by 20 min  by 80 min
+    hydrate     0.91123    2.29435
+    ether      0.076082   0.343048
+
+    Best stop: 20 min, with 0.835148 mol of P.
+    The impurity is then 0.0351148 mol/L, which meets D <= 10% of product.
+    By then, 16.6667% of dose has gone in.
+    By then, 0% of rinse has gone in.
+
+    """
+  with_tool(() => {
+    expect run_command("--no-steps -", input: input) == CommandResult { exit_code: 0, stdout }
+  })
+}
+
+test "a bad order is refused at its line" with scenarios {
+  (ending, message) = each(
+    ("-> P; k 1e-3; order P 1", "'P' can't have an order, since it isn't on the left"),
+    ("-> P; k 1e-3; order B 1; order B 1", "'B' already has an order"),
+    ("-> P; k 1e-3; order B 0.5", "'0.5' isn't an order, which is a whole number from 0 to 65,535"),
+    (
+      "<=> P; k 1e-3; reverse k 1e-5; order B 2",
+      "a reaction with <=> can't have orders, so write it as two with ->",
+    ),
+  )
+  input = """
+    species A C2H4 1 mol/L
+    species B H2O 2 mol/L
+    species P C2H6O
+    reaction fine: P -> A + B; k 1e-5; order P 2
+    reaction hydrate: A + B {ending}
+    temperature 25 C at 0 min
+    sample at 1 h
+    product P
+    limit A <= 0.5 mol/L
+    """
+  with_tool(() => {
+    expect run_command("--no-steps -", input: input)
+      == CommandResult { exit_code: 1, stderr: "stiff-batch: line 5: {message}\n" }
+  })
+}

@@ -9,12 +9,14 @@ pub data Species { name: Text, formula: Formula }
 // `species` is a position in the network's list.
 pub data Term { species: Size, coefficient: u16 }
 
+// `orders` has the forward rate's power of each reactant that doesn't just take its coefficient.
 pub data Reaction {
   name: Text,
   reactants: List<Term>,
   products: List<Term>,
   forward: RateConstant,
   backward: RateConstant? = none,
+  orders: Map<Size, u16> = Map(),
 }
 
 pub type Conserved = atom(Text) | charge

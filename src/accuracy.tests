@@ -105,6 +105,7 @@ fn recipe_text(batch: PlainBatch, sample_times: [F64], edit rng: random.Rng) -> 
     text += "reaction r{at}: {side_text(reaction.left)} {arrow} {side_text(reaction.right)}"
     text += "; {rate_text(reaction.forward, edit rng)}"
     if reaction.backward is some(rate) { text += "; reverse {rate_text(rate, edit rng)}" }
+    for species, order in reaction.orders { text += "; order s{species} {order}" }
     text += "\n"
   }
 
@@ -143,6 +144,26 @@ test "drawn fed batches give the plain model's concentrations, extents and volum
   expect_agreement(batch, edit rng)
 }
 
+// Only a species that the reaction doesn't use up gets order 0, so none can run out.
+fn with_orders(take batch: PlainBatch, edit rng: random.Rng) -> PlainBatch {
+  for edit reaction in batch.reactions {
+    if reaction.backward is not none { continue }
+    for species in reaction.left {
+      least = if reaction.makes(species) < 0 { 1 } else { 0 }
+      if rng.chance(0.6) { reaction.orders[species] = rng.between(least, 3) }
+    }
+  }
+
+  batch
+}
+
+test "drawn batches with orders, fed or not, give the plain model's results" {
+  set_time_limit(120s)
+  var rng = random.new(each(0..60))
+  batch = if rng.chance(0.5) { draw_batch(edit rng) } else { draw_fed_batch(edit rng, times) }
+  expect_agreement(with_orders(batch, edit rng), edit rng)
+}
+
 // Some of these are as close as a recipe's times can be, and one is after the batch ends.
 const close_times = [0.0, 1e-250, 1e-9, 7.0, 7.0000000000001, 7.001, 33.0, 60.0, 90.0]
 
@@ -158,9 +179,7 @@ fn moles_by_the_books(batch: PlainBatch, sample: solver.Sample, species: Int) ->
   }
 
   for at, reaction in batch.reactions {
-    made = reaction.right.count(other => other == species)
-      - reaction.left.count(other => other == species)
-    moles += F64(made) * sample.extents[at] * sample.liters
+    moles += F64(reaction.makes(species)) * sample.extents[at] * sample.liters
   }
 
   moles

@@ -7,7 +7,13 @@ pub const species_count = 6
 pub data Rate { value: F64, kilojoules: F64 }
 
 // Each side lists its molecules one by one, so 2 A + B is [A, A, B].
-pub data PlainReaction { left: List<Int>, right: List<Int>, forward: Rate, backward: Rate? }
+pub data PlainReaction {
+  left: List<Int>,
+  right: List<Int>,
+  forward: Rate,
+  backward: Rate?,
+  orders: Map<Int, Int> = Map(),  // by species
+}
 
 // `moles` has an amount for every species. It goes in all at once if `from` and `to` are equal.
 pub data PlainAddition { liters: F64, moles: List<F64>, from: F64, to: F64 }
@@ -25,6 +31,11 @@ data Forcing { warming: F64 = 0.0, liters: F64, moles: List<F64> }
 
 pub fn Rate.at(self, kelvin: F64) -> F64 {
   @value * (-1000.0 * @kilojoules / 8.314462618 * (1.0 / kelvin - 1.0 / 298.15)).exp()
+}
+
+// This is negative for a species that it uses up.
+pub fn PlainReaction.makes(self, species: Int) -> Int {
+  @right.count(other => other == species) - @left.count(other => other == species)
 }
 
 // Returns the concentrations, the extents in mol and then the volume, at each of the times. Those
@@ -89,7 +100,14 @@ fn PlainBatch.slopes(self, values: [F64], forcing: Forcing) -> List<F64> {
   for at, reaction in @reactions {
     var forward = reaction.forward.at(kelvin)
     var backward = reaction.backward?.at(kelvin) else 0.0
-    for species in reaction.left { forward *= values[species] }
+    for species in reaction.left {
+      if not reaction.orders.has(species) { forward *= values[species] }
+    }
+
+    for species, order in reaction.orders {
+      for _ in 0..order { forward *= values[species] }
+    }
+
     for species in reaction.right { backward *= values[species] }
     for species in reaction.left { slopes[species] -= forward - backward }
     for species in reaction.right { slopes[species] += forward - backward }

@@ -252,3 +252,22 @@ test "a fed reagent is used up as it comes, until what it reacts with runs out" 
 
   expect is_close(past.concentrations[0], 1.0 / 1.5) and past.concentrations[1] < 1e-20
 }
+
+// Returns a reaction from one species to the next, of the given order.
+fn conversion_of(species: Size, k: F64, order: u16) -> Reaction {
+  Reaction {
+    ..reaction([(1, species)], [(1, species + 1)], k),
+    orders: Map.of_pairs([(species, order)]),
+  }
+}
+
+test "a reaction matches its formula, up to the highest order" {
+  order: u16 = each(2, 7, 300, 65535)
+  network = network_of(["C", "C"], [conversion_of(0, 0.3, order)])
+  power = 1.0 - F64(order)
+  for sample in run(held(network, [1.0, 0.0], [1e-3, 1.0, 1e5])).samples {
+    left = (1.0 - power * 0.3 * sample.seconds).pow(1.0 / power)
+    expect is_close(sample.concentrations[0], left)
+    expect is_close(sample.concentrations[1], 1.0 - left)
+  }
+}

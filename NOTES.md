@@ -31,6 +31,7 @@
 - A `sample every` line that would bring the samples above `--max-steps` is refused, since each needs a step. A time that two lines ask for counts twice.
 - Coefficients are whole numbers up to 65,535, and a formula's counts and charge fit in 32 bits. A count can't begin with 0, so `C02` is refused.
 - An order is written in digits alone, like a coefficient, so `1.0` and `+1` are refused.
+- A reactant of order 0 has run out when it's below 1e-30 mol/L, where the rate falls in proportion to what's left. Reactions that are short of the same one share what arrives, in proportion to their full rates.
 - Only additions change the volume, and nothing leaves the vessel. Neither they nor heats of reaction change its temperature.
 - A sample at the time of an `at` shows the vessel just after it, even at time 0. So that addition is finished at a stop there, as is a flow that ends there.
 - The share of an addition that has gone in is rounded to six digits, so one that's all but finished can say 100%.

@@ -5,8 +5,17 @@ import ./arrhenius { RateConstant }
 import ./linear { Pattern }
 import ./network { Network, Reaction, Term }
 
-// A concentration to a power, in a rate law. One of order 0 is left out, since it's always 1.
-data Factor { species: Size, order: u16 }
+// A reaction can't go on using a reactant of order 0 once there's none. So below this
+// concentration, its rate falls in proportion to what's left, and it only keeps up with what
+// arrives. That's less than a molecule in 1,000 cubic meters.
+pub const last_trace = 1e-30
+
+// A scaled concentration to a power, in a rate law. One of order 0 is left out, since it's
+// always 1.
+data Factor { species: Size, order: u16, scale: F64 = 1.0 }
+
+// A species that a reaction uses up at order 0.
+pub type Need { pub readonly reaction: Size, pub readonly species: Size, direction: Size }
 
 // One direction of a reaction. `sign` is 1 for the forward one, and -1 for the backward one.
 type Direction { reaction: Size, sign: F64, constant: RateConstant, factors: List<Factor> }
@@ -17,7 +26,8 @@ pub data Change { species: Size, moles: F64 }
 pub type Kinetics {
   directions: List<Direction>,
   pub readonly changes: List<List<Change>>,  // by reaction
-  pub readonly pattern: Pattern,             // where the Jacobian can be nonzero
+  pub readonly needs: List<Need>,
+  pub readonly pattern: Pattern,  // where the Jacobian can be nonzero
 }
 
 // The derivative of a reaction's rate by a concentration. Entries for the same pair add up.
@@ -26,8 +36,15 @@ pub data Partial { reaction: Size, species: Size, value: F64 }
 pub data Derivatives { by_concentration: List<Partial>, by_kelvin: List<F64> }
 
 pub fn Kinetics.new(network: Network) -> Kinetics {
-  var directions = List<Direction>()
+  changes = network.reactions.map(net_changes)
+  var directions = List<Direction>(), needs = List<Need>()
   for reaction, listed in network.reactions {
+    for change in changes[reaction] {
+      if change.moles < 0.0 and listed.orders.get(change.species) is some(0) {
+        needs.push(Need { reaction, species: change.species, direction: directions.size })
+      }
+    }
+
     directions.push(Direction {
       reaction,
       sign: 1.0,
@@ -41,7 +58,6 @@ pub fn Kinetics.new(network: Network) -> Kinetics {
     }
   }
 
-  changes = network.reactions.map(net_changes)
   var places = List<(Size, Size)>()
   for direction in directions {
     for factor in direction.factors {
@@ -49,7 +65,26 @@ pub fn Kinetics.new(network: Network) -> Kinetics {
     }
   }
 
-  Kinetics { directions, changes, pattern: Pattern(network.species.size, places) }
+  for need in needs {
+    for change in changes[need.reaction] { places.push((change.species, need.species)) }
+  }
+
+  Kinetics { directions, changes, needs, pattern: Pattern(network.species.size, places) }
+}
+
+// Returns the rate laws that hold while these species are down to their last trace.
+pub fn Kinetics.rationed(self, scarce: Set<Size>) -> Kinetics {
+  var slowed = copy self
+  for need in @needs {
+    if not scarce.has(need.species) { continue }
+    slowed.directions[need.direction].factors.push(Factor {
+      species: need.species,
+      order: 1,
+      scale: 1.0 / last_trace,
+    })
+  }
+
+  slowed
 }
 
 // An order stands in for all of its species' terms. Any other term has its coefficient as its
@@ -120,7 +155,7 @@ pub fn Kinetics.derivatives(self, concentrations: [F64], kelvin: F64) -> Derivat
     k = direction.sign * direction.constant.at(kelvin)
     for at, factor in factors {
       order = Int(factor.order)
-      own = F64(order) * concentrations[factor.species].powi(order - 1)
+      own = F64(order) * factor.scale * factor.base(concentrations).powi(order - 1)
       others =
         product_of(factors[..at], concentrations) * product_of(factors[at + 1..], concentrations)
       by_concentration.push(Partial {
@@ -183,7 +218,9 @@ fn Direction.rate(self, concentrations: [F64], kelvin: F64) -> F64 {
 
 fn product_of(factors: [Factor], concentrations: [F64]) -> F64 {
   var product = 1.0
-  for factor in factors { product *= concentrations[factor.species].powi(factor.order) }
+  for factor in factors { product *= factor.base(concentrations).powi(factor.order) }
 
   product
 }
+
+fn Factor.base(self, concentrations: [F64]) -> F64 { @scale * concentrations[@species] }

@@ -22,6 +22,16 @@ test "an order is its species' whole power, and the other reactants keep theirs"
   expect example([(4, 0), (0, 0)]).net_rates(amounts, 300.0) == [52.0, 0.25]
 }
 
+test "only a reactant that's used up at order 0 is rationed" {
+  scarce: Set<Size> = Set.of([0, 4])
+  amounts = [0.5 * last_trace, 0.0, 0.0, 0.0, 0.0]
+  expect example([(0, 0), (4, 0)])
+    .rationed(scarce)
+    .net_rates(amounts, 300.0)[1]
+    .is_near(0.125, 1e-15)
+  expect example([(0, 1), (4, 0)]).needs.is_empty()
+}
+
 fn each_example() -> Kinetics {
   each(example(), example([(0, 0)]), example([(0, 1), (4, 0)]), example([(4, 2), (0, 3)]))
 }

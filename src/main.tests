@@ -607,3 +607,33 @@ test "a bad order is refused at its line" with scenarios {
       == CommandResult { exit_code: 1, stderr: "stiff-batch: line 5: {message}\n" }
   })
 }
+
+// A = exp(-t / 1000 s) until the base is gone, at 511 s. After the charge it goes on from 0.6.
+test "a reaction waits for more of a base of order 0, but not for a catalyst" with scenarios {
+  input = """
+    species A C2H5Br 1 mol/L
+    species base NH3 0.4 mol/L
+    species cat Pt
+    species P C2H4
+    species salt NH4Br
+    reaction make: A + base + cat -> P + salt + cat; k 1e-3; order base 0; order cat 0
+    volume 1 L
+    add more: 0 L at 20 min; base 0.5 mol
+    temperature 25 C at 0 min
+    sample every 15 min until 1 h
+    product P
+    limit salt <= 0.8 mol/L
+    """
+  with_tool(() => {
+    outcome = run_command("--no-steps -", input: input)
+    expect outcome.exit_code == 0 and outcome.stdout.cut_text("\n\n").0 == """
+      Concentrations (mol/L)
+      time/min   T/C  V/L         A       base  cat         P      salt  limit
+             0  25.0    1         1        0.4    0         0         0  ok
+            15  25.0    1       0.6          0    0       0.4       0.4  ok
+            30  25.0    1  0.329287   0.229287    0  0.670713  0.670713  ok <- stop
+            45  25.0    1  0.133878  0.0338781    0  0.866122  0.866122  over
+            60  25.0    1       0.1          0    0       0.9       0.9  over
+      """
+  })
+}

@@ -2,7 +2,7 @@
 // See Hairer and Wanner, "Solving Ordinary Differential Equations II", sections IV.7 and VI.4.
 
 import ./dosing { Portion }
-import ./kinetics { Kinetics, Partial }
+import ./kinetics { Kinetics, Partial, last_trace }
 import ./linear { Entry }
 import ./temperature { Ramp }
 
@@ -71,6 +71,32 @@ pub fn attempt(
   tolerance: Tolerance,
   inflow: Portion = Portion {},
 ) -> Trial? {
+  // A rate law has a corner where a reactant of order 0 runs out, which the error estimate can't
+  // see. So a step keeps to the side that it starts on, and going past the corner is an error. The
+  // margin stops a supply that just matches its use from changing sides with every rounding.
+  corner = last_trace * (1.0 + 0.5 * tolerance.relative)
+  var scarce = Set<Size>()
+  for need in kinetics.needs {
+    if start.concentrations[need.species] <= corner { scarce.add(need.species) }
+  }
+
+  if scarce.is_empty() {
+    return take_step(kinetics, scarce, start, ramp, seconds, tolerance, inflow)
+  }
+
+  take_step(kinetics.rationed(scarce), scarce, start, ramp, seconds, tolerance, inflow)
+}
+
+// `kinetics` already rations the `scarce` species.
+fn take_step(
+  kinetics: Kinetics,
+  scarce: Set<Size>,
+  start: State,
+  ramp: Ramp,
+  seconds: F64,
+  tolerance: Tolerance,
+  inflow: Portion,
+) -> Trial? {
   derivatives = kinetics.derivatives(start.concentrations, ramp.start_kelvin)
   by_volume: List<F64>? = if inflow.liters > 0.0 {
     kinetics.by_volume(start.concentrations, ramp.start_kelvin)
@@ -137,7 +163,14 @@ pub fn attempt(
     tolerance.extent_error(last.extents, state.extents, turnover),
   )
 
-  Trial { state, error: max(estimate, halvings.powi(4)) }
+  var overrun = 0.0
+  for need in kinetics.needs {
+    if not scarce.has(need.species) { continue }
+    highest = state.concentrations[need.species]
+    overrun = max(overrun, tolerance.excess_error(highest, turnover[need.reaction]))
+  }
+
+  Trial { state, error: max(max(estimate, overrun), halvings.powi(4)) }
 }
 
 // Returns I - weight J, where J is the Jacobian of the concentrations' rates of change.
@@ -257,6 +290,12 @@ fn Tolerance.extent_error(self, errors: [F64], extents: [F64], turnover: [F64]) 
     errors,
     at => @absolute + @relative * extents[at].abs() + rate_rounding * turnover[at],
   )
+}
+
+// Above its last trace, a rationed reactant drives a reaction faster than its rate law allows.
+fn Tolerance.excess_error(self, highest: F64, turnover: F64) -> F64 {
+  if highest <= last_trace { return 0.0 }
+  turnover * (1.0 - last_trace / highest) / (@absolute + @relative * turnover)
 }
 
 fn worst_ratio(errors: [F64], allowance: fn(Size) -> F64) -> F64 {

@@ -2,7 +2,7 @@ import random
 import ./arrhenius { RateConstant }
 import ./dosing { Addition }
 import ./helpers { network_of, reaction }
-import ./network { Reaction }
+import ./network { Reaction, Term }
 import ./temperature { Point }
 
 fn held(network: Network, initial: [F64], sample_times: [F64]) -> Batch {
@@ -270,4 +270,64 @@ test "a reaction matches its formula, up to the highest order" {
     expect is_close(sample.concentrations[0], left)
     expect is_close(sample.concentrations[1], 1.0 - left)
   }
+}
+
+test "a reaction of order 0 keeps its pace to the end of its reactant, and then stops" {
+  k = each(1e-6, 1.0, 1e12)
+  amount = each(1e-9, 1.0)
+  network = network_of(["C", "C"], [conversion_of(0, k, 0)])
+  sample_times = [0.5, 0.999_999, 1.000_001, 1e3].map(share => share * amount / k)
+  samples = run(held(network, [amount, 0.0], sample_times)).samples
+  for sample in samples {
+    used = min(k * sample.seconds, amount)
+    expect sample.concentrations[0].is_near(amount - used, 1e-12 * amount)
+    expect sample.concentrations[1].is_near(used, 1e-12 * amount)
+    expect sample.extents[0].is_near(used, 1e-12 * amount)
+  }
+
+  expect samples[3].concentrations[0] == 0.0
+}
+
+test "a reaction of order 0 takes what's fed, up to its own rate" {
+  per_second = each(1e-9, 0.05, 0.1, 0.1001, 0.3)
+  batch = Batch {
+    ..held(network_of(["C", "C"], [conversion_of(0, 0.1, 0)]), [0.0, 0.0], [5.0, 20.0, 90.0]),
+    dosing: feeding(0.0, 0, 10.0 * per_second, 10.0, 20.0),
+  }
+
+  solved = run(batch)
+  [waiting, fed, drained] = solved.samples else panic("there are three samples")
+  expect waiting.concentrations == [0.0, 0.0]
+  expect is_close(fed.concentrations[1], 10.0 * min(per_second, 0.1))
+  expect fed.concentrations[0].is_near(10.0 * max(per_second - 0.1, 0.0), 1e-12)
+  expect is_close(drained.concentrations[1], 10.0 * per_second)
+  expect solved.effort.accepted < 1_000
+}
+
+test "a reactant of order 0 builds up from the moment that its supply passes its use" {
+  // A catalyst is fed, which makes the supply t mol/(L s). At most 3 mol/(L s) can be used.
+  supply = Reaction {
+    ..reaction([(1, 0), (1, 3)], [(1, 1), (1, 3)], 1.0),
+    orders: Map.of_pairs([(0, 0)]),
+  }
+
+  network = network_of(["C", "C", "C", "Pt"], [supply, conversion_of(1, 3.0, 0)])
+  end = each(3.01, 4.0, 10.0)
+  batch = Batch {
+    ..held(network, [99.0, 0.0, 0.0, 0.0], [end]),
+    dosing: feeding(0.0, 3, 10.0, 0.0, 10.0),
+  }
+
+  expect is_close(run(batch).samples[0].concentrations[1], (end - 3.0).powi(2) / 2.0)
+}
+
+test "reactions that are short of the same reactant share it by their rates" {
+  other = Reaction { ..conversion_of(0, 3.0, 0), products: [Term { species: 2, coefficient: 1 }] }
+  batch = Batch {
+    ..held(network_of(["C", "C", "C"], [conversion_of(0, 1.0, 0), other]), [0.0, 0.0, 0.0], [10.0]),
+    dosing: feeding(1.0, 0, 8.0, 0.0, 10.0),
+  }
+
+  found = run(batch).samples[0].concentrations
+  expect is_close(found[1], 1.0) and is_close(found[2], 3.0)
 }

@@ -58,6 +58,9 @@ const max_refinements = 8
 // A stage is solved once a refinement moves it by less than this share of the tolerance.
 const settled_share = 0.01
 
+// A scarce reactant's diagonal is raised by this share, which is well above a pivot's rounding.
+const padding = 1e-12
+
 // Tries a step of the given length. Returns none if its equations can't be solved accurately.
 //
 // `inflow` runs steadily into each liter during the step. Until the step ends, amounts are kept per
@@ -105,12 +108,15 @@ fn take_step(
   }
 
   weight = gamma * seconds
-  matrix = step_matrix(kinetics, derivatives.by_concentration, weight, start.concentrations.size)
+  var matrix =
+    step_matrix(kinetics, derivatives.by_concentration, weight, start.concentrations.size)
+  for species in scarce { pad_diagonal(edit matrix[species], species) }
   system = StageSystem {
     kinetics,
     partials: derivatives.by_concentration,
     weight,
     inflow,
+    scarce,
     factors: try kinetics.pattern.factor(matrix),
   }
 
@@ -192,6 +198,14 @@ fn step_matrix(
   rows
 }
 
+// Two scarce reactants of one reaction, or of a cycle, have columns so large and so alike that a
+// pivot cancels to nothing, even in a tiny step. This keeps it clear of rounding, and refining the
+// solution makes up for it.
+fn pad_diagonal(edit row: List<Entry>, at: Size) {
+  diagonal = row.filter(entry => entry.column == at).sum(entry => entry.value)
+  row.push(Entry { column: at, value: padding * diagonal })
+}
+
 // The linear equations that every stage of one step has to solve:
 //   extents = explicit + weight * partials * concentrations
 //   concentrations = kinetics.change_from(extents, a share of the inflow)
@@ -200,6 +214,7 @@ type StageSystem {
   partials: [Partial],
   weight: F64,
   inflow: read Portion,
+  scarce: read Set<Size>,
   factors: linear.Factors,
 }
 
@@ -227,12 +242,36 @@ fn StageSystem.solve(
     }
 
     if refinements > 0
-        and tolerance.concentration_error(correction, start, concentrations) <= settled_share {
+        and tolerance.concentration_error(correction, start, concentrations) <= settled_share
+        and @rations_are_settled(correction, start, concentrations, tolerance) {
       return State { concentrations, extents }
     }
   }
 
   none
+}
+
+// A scarce reactant is far below any tolerance, so a correction to it is judged by how far it moves
+// the reactions. The padding swallows its share of that, which could otherwise be all of a slow
+// supply.
+fn StageSystem.rations_are_settled(
+  self,
+  correction: [F64],
+  start: [F64],
+  increments: [F64],
+  tolerance: Tolerance,
+) -> Bool {
+  if @scarce.is_empty() { return true }
+  var moved = List.filled(@kinetics.changes.size, 0.0)
+  var allowed = List.filled(moved.size, settled_share * tolerance.absolute / padding)
+  for Partial { reaction, species, value } in @partials {
+    if not @scarce.has(species) { continue }
+    amount = max(start[species], increments[species].abs())
+    moved[reaction] += @weight * value * correction[species]
+    allowed[reaction] += rate_rounding * @weight * value.abs() * amount
+  }
+
+  worst_ratio(moved, at => allowed[at]) <= 1.0
 }
 
 // Mixes a portion into each liter, with no time for anything to react.

@@ -331,3 +331,45 @@ test "reactions that are short of the same reactant share it by their rates" {
   found = run(batch).samples[0].concentrations
   expect is_close(found[1], 1.0) and is_close(found[2], 3.0)
 }
+
+test "two reactants of order 0 that are fed in just the right ratio are both used as they come" {
+  ratio: u16 = each(1, 3)
+  joining = Reaction {
+    ..reaction([(ratio, 0), (1, 1)], [(1, 2)], each(1.0, 1e9)),
+    orders: Map.of_pairs([(0, 0), (1, 0)]),
+  }
+
+  var batch = held(network_of(["H", "N", "NH{ratio}"], [joining]), [0.0, 0.0, 0.0], [20.0])
+  batch.dosing = feeding(1.0, 1, 0.1, 10.0, 20.0)
+  batch.dosing.additions[0].whole.moles[0] = 0.1 * F64(ratio)
+
+  solved = run(batch, Settings { max_steps: 1_000 })
+  expect is_close(solved.samples[0].concentrations[2], 0.05)
+}
+
+// Returns an empty cycle of two reactions of order 0, which is fed after a long wait.
+fn fed_cycle(k: F64, moles: F64) -> Batch {
+  back = Reaction {
+    ..conversion_of(1, 0.3 * k, 0),
+    products: [Term { species: 0, coefficient: 1 }],
+  }
+
+  Batch {
+    ..held(network_of(["C", "C"], [conversion_of(0, k, 0), back]), [0.0, 0.0], [1e4, 2e4]),
+    dosing: feeding(0.0, 0, moles, 1e4, 2e4),
+  }
+}
+
+test "an empty cycle of order 0 waits, and then keeps all that it's fed" {
+  (k, moles) = each((1e-3, 1.0), (1e-3, 1e-12), (1e9, 1.0))
+  samples = run(fed_cycle(k, moles), Settings { max_steps: 1_000 }).samples
+  expect samples[0].concentrations == [0.0, 0.0] and samples[0].extents == [0.0, 0.0]
+  expect is_close(samples[1].concentrations.sum(), moles)
+}
+
+test "a feed that floats can't hold beside its cycle makes the run give up, and isn't lost" {
+  expect run(fed_cycle(1e9, 1e-12), Settings { max_steps: 20_000 }) fails Stuck {
+    obstacle: :out_of_steps,
+    ..,
+  }
+}

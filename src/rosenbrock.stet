@@ -53,6 +53,16 @@ const stages: List<Stage> = [
   },
 ]
 
+// Weights on the increments for the two other coefficients of the cubic that follows a step from
+// its start to its end, which the book calls dense output.
+const bend = [
+  10.12623508344586, -7.487995877610167, -34.80091861555747, -7.992771707568823, 1.025137723295662,
+]
+
+const twist = [
+  -0.6762803392801253, 6.087714651680015, 16.43084320892478, 24.76722511418386, -6.594389125716872,
+]
+
 const max_refinements = 8
 
 // A stage is solved once a refinement moves it by less than this share of the tolerance.
@@ -169,14 +179,43 @@ fn take_step(
     tolerance.extent_error(last.extents, state.extents, turnover),
   )
 
+  // A long step could pass a corner and come back, so the whole of its path is checked.
   var overrun = 0.0
   for need in kinetics.needs {
-    if not scarce.has(need.species) { continue }
-    highest = state.concentrations[need.species]
-    overrun = max(overrun, tolerance.excess_error(highest, turnover[need.reaction]))
+    first = start.concentrations[need.species]
+    final = state.concentrations[need.species]
+    (lowest, highest) = path_bounds(first, final, increments, need.species, inflow.liters)
+    error = if scarce.has(need.species) {
+      tolerance.excess_error(highest, turnover[need.reaction])
+    } else {
+      tolerance.concentration_error([min(lowest, 0.0)], [first], [final])
+    }
+
+    overrun = max(overrun, error)
   }
 
   Trial { state, error: max(max(estimate, overrun), halvings.powi(4)) }
+}
+
+// Returns bounds on a concentration once a step is under way, which are the least and the greatest
+// of its cubic's Bezier points. Each liter grows by `added_liters` during the step.
+fn path_bounds(
+  first: F64,
+  final: F64,
+  increments: [State],
+  species: Size,
+  added_liters: F64,
+) -> (F64, F64) {
+  var bent = 0.0, twisted = 0.0
+  for at in 0..bend.size {
+    bent += bend[at] * increments[at].concentrations[species]
+    twisted += twist[at] * increments[at].concentrations[species]
+  }
+
+  undiluted = final * (1.0 + added_liters)
+  early = (2.0 * first + undiluted + bent) / (3.0 + added_liters)
+  late = (first + 2.0 * undiluted + bent + twisted) / (3.0 + 2.0 * added_liters)
+  (min(min(early, late), final), max(max(early, late), final))
 }
 
 // Returns I - weight J, where J is the Jacobian of the concentrations' rates of change.

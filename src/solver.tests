@@ -304,21 +304,32 @@ test "a reaction of order 0 takes what's fed, up to its own rate" {
   expect solved.effort.accepted < 1_000
 }
 
-test "a reactant of order 0 builds up from the moment that its supply passes its use" {
-  // A catalyst is fed, which makes the supply t mol/(L s). At most 3 mol/(L s) can be used.
+// After a frozen wait of 100 s, a catalyst forms, which makes the supply of the second species
+// t mol/(L s). It's used at 3 mol/(L s).
+fn rising_supply(stock: F64, end: F64) -> Batch {
   supply = Reaction {
-    ..reaction([(1, 0), (1, 3)], [(1, 1), (1, 3)], 1.0),
+    ..reaction([(1, 0), (1, 4)], [(1, 1), (1, 4)], 1.0),
     orders: Map.of_pairs([(0, 0)]),
   }
 
-  network = network_of(["C", "C", "C", "Pt"], [supply, conversion_of(1, 3.0, 0)])
-  end = each(3.01, 4.0, 10.0)
-  batch = Batch {
-    ..held(network, [99.0, 0.0, 0.0, 0.0], [end]),
-    dosing: feeding(0.0, 3, 10.0, 0.0, 10.0),
+  var reactions = [supply, conversion_of(1, 3.0, 0), conversion_of(3, 1.0, 0)]
+  for edit listed in reactions {
+    listed.forward.reference_kelvin = 300.0
+    listed.forward.activation_energy = 1e5
   }
 
-  expect is_close(run(batch).samples[0].concentrations[1], (end - 3.0).powi(2) / 2.0)
+  network = network_of(["C", "C", "C", "Pt", "Pt"], reactions)
+  var batch = held(network, [999.0, stock, 0.0, 99.0, 0.0], [100.0 + end])
+  batch.program = Program(100.0)
+  batch.program.add(Point { seconds: 100.0, kelvin: 100.0 })
+  batch.program.add(Point { seconds: 100.0, kelvin: 300.0 })
+  batch
+}
+
+test "a reactant of order 0 builds up from the moment that its supply passes its use" {
+  end = each(3.01, 4.0, 10.0)
+  built_up = run(rising_supply(0.0, end)).samples[0].concentrations[1]
+  expect is_close(built_up, (end - 3.0).powi(2) / 2.0)
 }
 
 test "reactions that are short of the same reactant share it by their rates" {
@@ -372,4 +383,34 @@ test "a feed that floats can't hold beside its cycle makes the run give up, and 
     obstacle: :out_of_steps,
     ..,
   }
+}
+
+// The solver follows such polynomials exactly, so its steps grow long enough to cross the whole
+// dip.
+test "a reactant of order 0 that runs out and comes back isn't borrowed from meanwhile" {
+  stock = each(1.0, 4.2, 4.49)
+  end = each(6.0, 9.0, 30.0)
+  built_up = run(rising_supply(stock, end)).samples[0].concentrations[1]
+  expect is_close(built_up, (end - 3.0).powi(2) / 2.0)
+}
+
+test "a supply that briefly passes a reaction's rate doesn't speed it up" {
+  // A second catalyst decays steadily, which makes the supply t (1 - t / 12.1) mol/(L s).
+  supply = Reaction {
+    ..reaction([(1, 0), (1, 3), (1, 4)], [(1, 1), (1, 3), (1, 4)], 1.0),
+    orders: Map.of_pairs([(0, 0)]),
+  }
+
+  reactions = [supply, conversion_of(1, 3.0, 0), conversion_of(4, 1.0 / 12.1, 0)]
+  network = network_of(["C", "C", "C", "Pt", "N", "N"], reactions)
+  end = each(6.65, 6.8, 7.1)
+  first = F64(each(1..6))
+  batch = Batch {
+    ..held(network, [99.0, 0.0, 0.0, 0.0, 1.0, 0.0], [first, end]),
+    dosing: feeding(0.0, 3, 10.0, 0.0, 10.0),
+  }
+
+  // It's above 3 mol/(L s) from 5.5 s to 6.6 s, and what builds up then lasts until 7.15 s.
+  surplus = (end - 5.5).powi(2) * (7.15 - end) / 36.3
+  expect is_close(run(batch).samples[1].concentrations[1], surplus)
 }

@@ -164,6 +164,40 @@ test "drawn batches with orders, fed or not, give the plain model's results" {
   expect_agreement(with_orders(batch, edit rng), edit rng)
 }
 
+fn with_zero_orders(take batch: PlainBatch, edit rng: random.Rng) -> PlainBatch {
+  for edit reaction in batch.reactions {
+    if reaction.backward is not none { continue }
+    for species in reaction.left {
+      if rng.chance(0.6) { reaction.orders[species] = 0 }
+    }
+  }
+
+  batch
+}
+
+test "drawn slow batches whose reactants run out give what the model does in thin slices" {
+  set_time_limit(120s)
+  var rng = random.new(each(0..40))
+  moments = [0.0, 10.0, 25.0, 40.0, 60.0]
+  var batch = with_zero_orders(draw_fed_batch(edit rng, moments), edit rng)
+  batch.points = [(0.0, 290.0), (25.0, 305.0), (25.0, 285.0)]
+  for edit reaction in batch.reactions {
+    reaction.forward.value = 0.05 * rng.float()
+    if edit reaction.backward is some(rate) { rate.value = 0.05 * rng.float() }
+  }
+
+  coarse = batch.solve(moments, slices: 2_000)
+  fine = batch.solve(moments, slices: 4_000)
+  parsed = recipe.parse(recipe_text(batch, moments, edit rng), 1000)
+  for at, sample in solver.run(parsed.batch).samples {
+    moles_through = sample.extents.map(extent => extent * sample.liters)
+    for place, found in sample.concentrations + moles_through {
+      // Halving the slices halves the model's error, so this takes most of it away.
+      expect found.is_near(2.0 * fine[at][place] - coarse[at][place], 1e-5)
+    }
+  }
+}
+
 // Some of these are as close as a recipe's times can be, and one is after the batch ends.
 const close_times = [0.0, 1e-250, 1e-9, 7.0, 7.0000000000001, 7.001, 33.0, 60.0, 90.0]
 
@@ -185,10 +219,7 @@ fn moles_by_the_books(batch: PlainBatch, sample: solver.Sample, species: Int) ->
   moles
 }
 
-test "the books add up at every sample, however brief the additions and loose the tolerance" {
-  set_time_limit(120s)
-  var rng = random.new(each(0..200))
-  batch = draw_fed_batch(edit rng, close_times)
+fn expect_books_add_up(batch: PlainBatch, edit rng: random.Rng) {
   sample_times = close_times.filter(time => time == 60.0 or (time < 60.0 and rng.chance(0.4)))
   parsed = recipe.parse(recipe_text(batch, sample_times, edit rng), 1000)
   loose = solver.Settings { tolerance: Tolerance { relative: 1e-3, absolute: 1e-9 } }
@@ -200,6 +231,21 @@ test "the books add up at every sample, however brief the additions and loose th
       expect (amount * sample.liters).is_near(moles_by_the_books(batch, sample, species), allowed)
     }
   }
+}
+
+test "the books add up at every sample, however brief the additions and loose the tolerance" {
+  set_time_limit(120s)
+  var rng = random.new(each(0..200))
+  batch = draw_fed_batch(edit rng, close_times)
+  expect_books_add_up(batch, edit rng)
+}
+
+test "the books add up whatever the orders are, even as fast reactions run out of reactants" {
+  set_time_limit(120s)
+  var rng = random.new(each(0..200))
+  ordered = with_orders(draw_fed_batch(edit rng, close_times), edit rng)
+  batch = with_zero_orders(ordered, edit rng)
+  expect_books_add_up(batch, edit rng)
 }
 
 // Rate constants run from 1e3 to 1e10 at `kelvin`.

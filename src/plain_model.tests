@@ -38,15 +38,43 @@ pub fn PlainReaction.makes(self, species: Int) -> Int {
   @right.count(other => other == species) - @left.count(other => other == species)
 }
 
+// Returns the forward rate while no reactant has run out.
+fn PlainReaction.full_rate(self, values: [F64], kelvin: F64) -> F64 {
+  var rate = @forward.at(kelvin)
+  for species in @left {
+    if not @orders.has(species) { rate *= values[species] }
+  }
+
+  for species, order in @orders {
+    for _ in 0..order { rate *= values[species] }
+  }
+
+  rate
+}
+
+fn PlainReaction.can_exhaust(self, species: Int) -> Bool {
+  @orders.get(species) is some(0) and @makes(species) < 0
+}
+
 // Returns the concentrations, the extents in mol and then the volume, at each of the times. Those
 // have to start at 0, rise, and include every time in the temperature program and the additions.
-pub fn PlainBatch.solve(self, times: [F64]) -> List<List<F64>> {
+//
+// If a reactant of order 0 can run out, say how many `slices` to cut each wait into. That only
+// suits slow reactions, and its error is in proportion to a slice's length.
+pub fn PlainBatch.solve(self, times: [F64], slices: Int? = none) -> List<List<F64>> {
   first = @initial + List.filled(@reactions.size, 0.0) + [@liters else 1.0]
   var rows: List<List<F64>> = [@charged(first, 0.0)]
   for at in 1..times.size {
     (kelvin, warming) = @heating_from(times[at - 1])
     forcing = Forcing { ..@feeding_from(times[at - 1]), warming }
-    var values = @follow(rows[at - 1] + [kelvin], forcing, times[at] - times[at - 1])
+    start = rows[at - 1] + [kelvin]
+    seconds = times[at] - times[at - 1]
+    var values = if slices is some(count) {
+      @follow_in_slices(start, forcing, seconds / F64(count), count)
+    } else {
+      @follow(start, forcing, seconds)
+    }
+
     _ = values.pop()
     rows.push(@charged(values, times[at]))
   }
@@ -88,8 +116,9 @@ pub fn PlainBatch.heating_from(self, now: F64) -> (F64, F64) {
   (@points[@points.size - 1].1, 0.0)
 }
 
-// The rate laws. From here on, the temperature is the last of the values.
-fn PlainBatch.slopes(self, values: [F64], forcing: Forcing) -> List<F64> {
+// The rate laws. From here on, the temperature is the last of the values. `shares` says
+// how much of the demand for each species can be met.
+fn PlainBatch.slopes(self, values: [F64], forcing: Forcing, shares: [F64] = []) -> List<F64> {
   kelvin = values[values.size - 1]
   liters = values[values.size - 2]
   var slopes = List.filled(values.size, 0.0)
@@ -98,14 +127,10 @@ fn PlainBatch.slopes(self, values: [F64], forcing: Forcing) -> List<F64> {
   }
 
   for at, reaction in @reactions {
-    var forward = reaction.forward.at(kelvin)
+    var forward = reaction.full_rate(values, kelvin)
     var backward = reaction.backward?.at(kelvin) else 0.0
-    for species in reaction.left {
-      if not reaction.orders.has(species) { forward *= values[species] }
-    }
-
-    for species, order in reaction.orders {
-      for _ in 0..order { forward *= values[species] }
+    for species, share in shares {
+      if share < 1.0 and reaction.can_exhaust(species) { forward *= share }
     }
 
     for species in reaction.right { backward *= values[species] }
@@ -117,6 +142,38 @@ fn PlainBatch.slopes(self, values: [F64], forcing: Forcing) -> List<F64> {
   slopes[values.size - 2] = forcing.liters
   slopes[values.size - 1] = forcing.warming
   slopes
+}
+
+// In each slice, the reactions of order 0 can't take more of a species than there is.
+fn PlainBatch.follow_in_slices(
+  self,
+  take values: List<F64>,
+  forcing: Forcing,
+  slice: F64,
+  count: Int,
+) -> List<F64> {
+  for _ in 0..count {
+    var wanted = [0.0; species_count]
+    for reaction in @reactions {
+      extent = slice * reaction.full_rate(values, values[values.size - 1])
+      for species, _ in reaction.orders {
+        if reaction.can_exhaust(species) {
+          wanted[species] -= F64(reaction.makes(species)) * extent
+        }
+      }
+    }
+
+    shares = List.filled_by(species_count, species => if wanted[species] > 0.0 {
+      min(values[species] / wanted[species], 1.0)
+    } else {
+      1.0
+    })
+
+    slopes = @slopes(values, forcing, shares)
+    for at, slope in slopes { values[at] += slice * slope }
+  }
+
+  values
 }
 
 fn PlainBatch.follow(self, take values: List<F64>, forcing: Forcing, seconds: F64) -> List<F64> {

@@ -35,6 +35,19 @@ pub data Partial { reaction: Size, species: Size, value: F64 }
 
 pub data Derivatives { by_concentration: List<Partial>, by_kelvin: List<F64> }
 
+spec fn moles_in(side: [Term], species: Size) -> Int {
+  side.sum(term => if term.species == species { Int(term.coefficient) } else { 0 })
+}
+
+// This reads the equation alone, so no order has a say in it.
+spec fn made_by(reaction: Reaction, species: Size) -> Int {
+  moles_in(reaction.products, species) - moles_in(reaction.reactants, species)
+}
+
+spec fn power_in(factors: [Factor], species: Size) -> Int {
+  factors.sum(factor => if factor.species == species { Int(factor.order) } else { 0 })
+}
+
 pub fn Kinetics.new(network: Network) -> Kinetics {
   changes = network.reactions.map(net_changes)
   var directions = List<Direction>(), needs = List<Need>()
@@ -90,13 +103,32 @@ pub fn Kinetics.rationed(self, scarce: Set<Size>) -> Kinetics {
 // An order stands in for all of its species' terms. Any other term has its coefficient as its
 // order.
 fn factors_of(side: [Term], orders: Map<Size, u16>) -> List<Factor> {
+  claim every species: Size {
+    power_in(result, species)
+      == if orders.get(species) is some(order) { Int(order) } else { moles_in(side, species) }
+  }
+
   var factors = List<Factor>()
-  for term in side {
+  for at, term in side {
+    invariant every species: Size {
+      power_in(factors, species)
+        == if orders.has(species) { 0 } else { moles_in(side[..at], species) }
+    }
+
     if orders.has(term.species) { continue }
     factors.push(Factor { species: term.species, order: term.coefficient })
   }
 
   for species, order in orders {
+    invariant every other: Size {
+      power_in(factors, other)
+        == if orders.get(other) is some(given) {
+          if _rest.has(other) { 0 } else { Int(given) }
+        } else {
+          moles_in(side, other)
+        }
+    }
+
     if order > 0 { factors.push(Factor { species, order }) }
   }
 
@@ -105,10 +137,34 @@ fn factors_of(side: [Term], orders: Map<Size, u16>) -> List<Factor> {
 
 // A catalyst is left out, so that rounding can't change how much of it there is.
 fn net_changes(reaction: Reaction) -> List<Change> {
+  claim every change in result {
+    identical(change.moles, F64(made_by(reaction, change.species)))
+  }
+
+  claim every species: Size {
+    result.any(change => change.species == species) == (made_by(reaction, species) != 0)
+  }
+
   var net = Map<Size, Int>()
-  for term in reaction.reactants { net.get_or_insert(term.species, 0) -= term.coefficient }
-  for term in reaction.products { net.get_or_insert(term.species, 0) += term.coefficient }
+  for at, term in reaction.reactants {
+    invariant every species: Size {
+      (net.get(species) else 0) == -moles_in(reaction.reactants[..at], species)
+    }
+
+    net.get_or_insert(term.species, 0) -= term.coefficient
+  }
+
+  for at, term in reaction.products {
+    invariant every species: Size {
+      (net.get(species) else 0)
+        == moles_in(reaction.products[..at], species) - moles_in(reaction.reactants, species)
+    }
+
+    net.get_or_insert(term.species, 0) += term.coefficient
+  }
+
   net.retain((_, moles) => moles != 0)
+  prove every species, moles in net { moles == made_by(reaction, species) }
   net.map((species, moles) => Change { species, moles: F64(moles) })
 }
 

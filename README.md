@@ -34,11 +34,25 @@ The report has a table of concentrations and one of reactions, and ends with:
     limit tar <= 0.005 mol/L
 
 - **Formulas** may have brackets, and a charge after `^`, as in `[Fe(CN)6]^4-`. Any capital with its small letters counts as a kind of atom, so groups such as `Ph` or `Boc` work too.
-- **Reactions** follow mass action: each coefficient is also an order. Put spaces around coefficients, `+` and arrows. Rate constants are always in mol, L and seconds. A plain `k` doesn't depend on temperature, and the other two forms follow Arrhenius.
+- **Reactions** follow mass action: each coefficient is also an order, unless the reaction gives its own, as below. Put spaces around coefficients, `+` and arrows. Rate constants are always in mol, L and seconds. A plain `k` doesn't depend on temperature, and the other two forms follow Arrhenius.
 - **The temperature** starts at time 0, runs straight from each point to the next, and holds after the last. Two points at one time make a jump.
 - **Samples** from all lines are merged, with one at time 0. The batch ends at the last.
 - **The limit** is on a sum of species, in mol/L or as in `limit tar + A <= 2% of product`, by moles.
 - **Units** are ns, us, ms, s, min and h; C and K; L and mL; and J/mol, kJ/mol and kcal/mol.
+
+## Orders
+
+When a measured rate law doesn't follow the equation, end a one-way reaction with orders, after its rate:
+
+    reaction decompose: 2 H2O2 -> 2 H2O + O2; k 1e-4; order H2O2 1
+    reaction overreact: mono + BnBr + base -> di + baseH+ + Br-; k 6e-6 at 25 C Ea 70 kJ/mol; order base 0
+
+- **`; order NAME NUMBER`** names a species on the left, once. A reaction may have several, in any sequence. The number is whole, from 0 to 65,535.
+- It's that species' whole power in the rate, even in `A + A`. Other reactants keep their coefficients as their orders.
+- The rate is still that of the reaction as written, and it uses and makes what its equation says. So above, H2O2 is used at twice k times its concentration.
+- **With order 0,** the rate doesn't depend on how concentrated the species is, until it runs out. The reaction then stops. If more is fed or made, the reaction takes it as it comes, up to its full rate, and the species shows as `trace` meanwhile.
+- A catalyst of order 0, or any species that the reaction gives back in full, needn't be there at all. Give it order 1 if the reaction should wait for it.
+- A `<=>` reaction can't have orders, so write it as two one-way reactions.
 
 ## Adding reagents while the batch runs
 
@@ -68,7 +82,7 @@ With a `volume` line, the results change:
 
 ## Options
 
-`--rtol` (1e-8) and `--atol` (1e-20 mol/L) set the error allowed in each step. Amounts below `--atol` aren't resolved, and show as `trace`, so keep it far below any amount that matters, such as an autocatalyst's seed. `--max-steps` (1,000,000) says when to give up. `--no-steps` leaves the line of solver steps out of the report, so that two reports can be compared line by line. A recipe of `-` is standard input.
+`--rtol` (1e-8) and `--atol` (1e-20 mol/L) set the error allowed in each step. Amounts below `--atol` aren't resolved, and show as `trace`, so keep it far below any amount that matters, such as an autocatalyst's seed. `--max-steps` (1,000,000) says when to give up. A reactant of order 0 takes about 400 steps each time that it runs out. `--no-steps` leaves the line of solver steps out of the report, so that two reports can be compared line by line. A recipe of `-` is standard input.
 
 The exit code is 0 for a report, even one that finds no stop, 1 for a refused recipe, 2 for a bad option or a failure to read or write, and 3 if the solver gives up or an amount is too large to compute.
 
@@ -76,6 +90,7 @@ The exit code is 0 for a report, even one that finds no stop, 1 for a refused re
 
 The report gives no warning of these. To check a result, run it again with a much smaller `--rtol` and `--atol`.
 - **Amounts below `--atol`** can be wrong by many powers of ten, and so can whatever depends on them: a limit that low, a percentage of a trace of product, or an autocatalyst that grows from there. One that has all but died out may come back far too soon, whatever `--atol` is.
+- **A cycle of reactions of order 0** keeps its full pace on next to nothing. So if all of its species have sunk below `--atol`, what passes through it can't be trusted, and the solver may give up. It also gives up on feeding an empty cycle some 1e18 times slower than the cycle turns.
 - **A sample very near the limit** can be judged wrongly, since amounts are only good to about `--rtol`, or less. One that's diluted to exactly the limit may be rounded over it, and be too close to call.
 - **Oscillations** that set in during a batch can start late, or be missed if they're very fast.
 - **In a loop of fast reversible reactions,** the net amount through each depends on the last digits of the rate constants. Rounding alone can move it by 1e-5 mol/L in a day, and rounded constants can drive huge amounts around the loop. The concentrations aren't sensitive to this.
@@ -84,6 +99,7 @@ The report gives no warning of these. To check a result, run it again with a muc
 
 Proved, for every input:
 - **Balance.** A reaction is added to the network if and only if each kind of atom and the charge balance exactly. Reading the formulas and equations is only tested, on drawn recipes with brackets, charges and coefficients.
+- **Orders.** In the rate law that's built from a reaction, a species' power is its order if it has one, and otherwise the sum of its coefficients. The species that a reaction changes, and the moles listed for each, come from its equation alone. Reading the orders, working out rates and amounts from those lists, and slowing a reaction whose reactant of order 0 has run out are only tested.
 - **Negative concentrations.** Every step and every charge is checked, so the solver never keeps one that has a negative concentration, and no sample has one. After a step is refused, the next try is shorter and starts from the same concentrations, unless the solver gives up. That runs get to their end, and that a step doesn't hide a negative by rounding it up, is only tested.
 - **Time.** The sample times rise, and are just those that the recipe's reader asks for. Each sample is taken when the solver's clock shows its time. A temperature program starts at 0 and never goes back, and the solver pauses at each of its points on the way. Reading the times, the temperature between points, and that the steps add up to the time on the clock are only tested.
 - **Pausing for additions.** The solver pauses at the start and the end of every addition on the way, however brief it is. At time 0 and at each pause, it looks for additions that go in at once exactly one time, before it takes a sample or goes on. That the right ones and the right amounts then go in, and flow in between pauses, is only tested, as is reading them.
@@ -91,9 +107,10 @@ Proved, for every input:
 - **The advice.** If any sample meets the limit, the advice gives the time of one that does. Otherwise it says that none does. That this is the chosen sample, how its time and unit are written, and the rest of the report and the CSV are only tested, on drawn batches in seconds, minutes and hours.
 
 Only tested:
-- Accuracy, against exact formulas, Robertson's published solution and separate solvers in test/. On drawn recipes, with rate constants from 1e-3 to 1e5, ramps, jumps and additions, every concentration, extent and volume has to match a plain model to a part in a million, plus 1e-11 mol/L, mol or L. With constants up to 1e10, a quench has to end the same with more samples, and a jump in temperature or a charge the same without the wait before it.
+- Accuracy, against exact formulas, Robertson's published solution and separate solvers in test/. On drawn recipes, with rate constants from 1e-3 to 1e5, ramps, jumps, additions and orders, every concentration, extent and volume has to match a plain model to a part in a million, plus 1e-11 mol/L, mol or L. With constants up to 1e10, a quench has to end the same with more samples, and a jump in temperature or a charge the same without the wait before it.
+- That a reaction stops when a reactant of order 0 runs out, and takes up what arrives later. This is tested against exact formulas, and on drawn slow batches against a model in thin slices of time, to 1e-5 mol/L or mol.
 - That the advice names a better sample that's too close to the limit to call, and each addition that's unfinished at the stop.
 - That atoms are conserved, and that concentrations agree with what passed through the reactions, on random stiff networks.
-- That the moles of each species are what the vessel began with, plus what was added, plus what its reactions made, less what they used. This is tested on drawn fed batches, whose flows and samples are as close as times can be.
+- That the moles of each species are what the vessel began with, plus what was added, plus what its reactions made, less what they used. This is tested on drawn fed batches, whose flows and samples are as close as times can be, with and without orders.
 
 Checked at run time: that the reader passes on no negative time or starting amount, no addition that ends before it starts, and only species that exist. A failed check would stop the program. It isn't proved never to panic.

@@ -97,14 +97,16 @@ The report gives no warning of these. To check a result, run it again with a muc
 
 ## What's proved, and what isn't
 
+The proofs start from what has been read. Reading the recipe is only tested: its formulas, equations, orders, times, additions and limit. Nor is it proved that the curves are right, or that a run gets to its end. So the rules on the stop hold for the computed amounts, which can be wrong (see Limits of accuracy, and REVIEWS.md).
+
 Proved, for every input:
-- **Balance.** A reaction is added to the network if and only if each kind of atom and the charge balance exactly. Reading the formulas and equations is only tested, on drawn recipes with brackets, charges and coefficients.
-- **Orders.** In the rate law that's built from a reaction, a species' power is its order if it has one, and otherwise the sum of its coefficients. The species that a reaction changes, and the moles listed for each, come from its equation alone. Reading the orders, working out rates and amounts from those lists, and slowing a reaction whose reactant of order 0 has run out are only tested.
-- **Negative concentrations.** Every step and every charge is checked, so the solver never keeps one that has a negative concentration, and no sample has one. After a step is refused, the next try is shorter and starts from the same concentrations, unless the solver gives up. That runs get to their end, and that a step doesn't hide a negative by rounding it up, is only tested.
-- **Time.** The sample times rise, and are just those that the recipe's reader asks for. Each sample is taken when the solver's clock shows its time. A temperature program starts at 0 and never goes back, and the solver pauses at each of its points on the way. Reading the times, the temperature between points, and that the steps add up to the time on the clock are only tested.
-- **Pausing for additions.** The solver pauses at the start and the end of every addition on the way, however brief it is. At time 0 and at each pause, it looks for additions that go in at once exactly one time, before it takes a sample or goes on. That the right ones and the right amounts then go in, and flow in between pauses, is only tested, as is reading them.
-- **The stop.** The chosen sample meets the limit, and no sample within the limit has more moles of product by over a part in a billion. It's the earliest such sample, and none is chosen only when none meets the limit. This is about the computed concentrations and volumes. Reading the limit is only tested. So is the check in exact decimals, which decides when floats put a sample over the limit by a part in a trillion or less.
-- **The advice.** If any sample meets the limit, the advice gives the time of one that does. Otherwise it says that none does. That this is the chosen sample, how its time and unit are written, and the rest of the report and the CSV are only tested, on drawn batches in seconds, minutes and hours.
+- **Balance.** A reaction passes the balance check if and only if each kind of atom and the charge balance exactly.
+- **Orders.** An order changes only how fast a reaction runs. Two parts of that are proved. A reactant's power is worked out as its order if it has one, and otherwise as the sum of its coefficients. The moles that a reaction uses and makes of each species are worked out from its equation alone. Putting those together into rates and amounts is only tested.
+- **Negative concentrations.** No sample has one. Every step and every addition is checked, and the solver never keeps a result that has one. It retries a refused step shorter, from the same concentrations, or else gives up. That a step doesn't hide a negative by rounding it up is only tested.
+- **Time.** There's one sample for each time that's asked for, in order, taken when the solver's clock shows that time. The temperature program starts at time 0 and never goes back in time, and the solver pauses at each of its points. The temperature between points, and that the steps add up to the time on the clock, are only tested.
+- **Additions.** The solver pauses at the start and the end of every addition that the batch reaches, however brief it is. At time 0 and at each pause, it checks just once for `at` additions, before it takes a sample or goes on. That the right amounts go in, at once or as a flow, is only tested.
+- **The stop.** It's the earliest sample that meets the limit and has the most moles of product, counting amounts within a part in a billion as a tie. There's no stop only when no sample meets the limit. A sample that comes out over the limit by a part in a trillion or less is judged again in exact decimals, and that check is only tested.
+- **The advice.** If any sample meets the limit, the advice gives the time of one that does. Otherwise it says that none does. That this is the best stop, how its time and unit are written, and the rest of the report and the CSV are only tested.
 
 Only tested:
 - Accuracy, against exact formulas, Robertson's published solution and separate solvers in test/. On drawn recipes, with rate constants from 1e-3 to 1e5, ramps, jumps, additions and orders, every concentration, extent and volume has to match a plain model to a part in a million, plus 1e-11 mol/L, mol or L. With constants up to 1e10, a quench has to end the same with more samples, and a jump in temperature or a charge the same without the wait before it.

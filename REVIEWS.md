@@ -53,3 +53,53 @@ Each of these could hurt a user. All but the first are named in README.md or NOT
 5. **Should it warn of a loop whose constants don't agree?** In a loop of three reversible reactions near 1e9, writing 3.33e8 for a third of 1e9 passes 3e8 mol/L through each in an hour, from 1 mol/L of material.
 
 Two other named gaps did no harm. Four batches that were diluted to exactly the limit all met it. 3,000 run-outs of a reactant of order 0 need a higher `--max-steps`, and the program says so.
+
+## 2027-01-07, at 17dadda: two smaller bugs, and no new wrong answer
+
+The code hasn't changed since the review above, so its two bugs stand. Tried, on the built program, where that review didn't look:
+- Rules 7 and 9 of NOTES.md. On 1,000 random recipes, the report and the CSV matched builds from before additions and from before orders, byte for byte.
+- 10,000 random networks with no orders, with consistent equilibria, from -78 to 150 C and for up to a year. Each was run again shuffled with every `<=>` split in two, and again more finely. Seven differed. Six had a species that fell below `--atol`. The other moved by up to 3% between tolerances, and when cut down had a futile cycle that passed 1e13 mol/L, which no real batch could. Ten needed over 100,000 steps, and four of those over 300,000: three oscillate, and one has a futile cycle.
+- 12,000 small recipes, most with orders, at looser and finer tolerances. The books added up in each such run that finished. Nine differed: seven only with an `--atol` of 1e-10 or more, and two by under 5 parts in 10,000 in the material through a reaction. Three needed over 100,000 steps at the default options, each with an order 0 in an equilibrium or a cycle, like bug 2.
+- 8,000 plateaus of fast equilibria. All kept their atoms, and all stopped at their start but two, whose product was below 1e-12 mol/L.
+- A titration in water, micelles of 60, a dissolving solid, chiral amplification, an Oregonator, a chain of 1,000 species, three years with constants of 1e12, and a vessel that starts all but empty. Names that need quoting in the CSV, odd line breaks, and the edges of each option. None panicked.
+- Size: 200,000 temperature points or `sample at` lines took about 1 s.
+
+### Bug 3: README.md's check of a result gives up on one slow reaction of order 0
+
+    species A C2H4 1 mol/L
+    species B C3H6
+    species P C5H10
+    reaction r: A + B -> P; k 0.01; order B 0
+    temperature 25 C at 0 s
+    volume 1 L
+    add dose: 1 L from 0 h to 2 h; B 2 mol/L
+    sample every 30 min until 2 h
+    product P
+    limit B <= 0.01 mol/L
+
+Run it with `--rtol 1e-10 --atol 1e-40`, since README.md says to check a result with much smaller values of both.
+
+**Right:** "Best stop: 60 min, with 0.989781 mol of P". B is used as it comes until 3,500 s, when 1/36 mol of A is left, and A then falls as exp(-0.01 t). The program finds that in under 6,000 steps with the default options, with `--rtol 1e-12` alone, or with `--atol 1e-40` alone. Unlike bugs 1 and 2, this has no cycle, no equilibrium and nothing fast.
+
+**Seen:** after 5 s, "the solver stopped at 3500.000002004871 s: it ran out of steps", and exit code 3. examples/fed.txt with `; order diketene 0` on `acylate` takes 800,000 steps at those options, against 915 without the order. With `--rtol 1e-10 --atol 1e-35`, 93 of the 12,000 small recipes needed over 200,000 steps.
+
+### Bug 4: a day's pump log takes minutes
+
+This feeds examples/fed.txt from a log with a line for each second:
+
+    { grep -v -e '^add' -e '^sample' examples/fed.txt
+      echo 'sample every 1 h until 24 h'
+      awk 'BEGIN { for (s = 0; s < 86400; s++)
+        print "add p" s ": 0.002 mL from", s, "s to", s + 1, "s; diketene 5 mol/L" }'
+    } | tmp/main -
+
+**Right:** "Best stop: 24 h, with 0.68555 mol of PAA", in seconds. The same feed as one line gives that in 0.01 s, and a temperature log of the same length takes 0.6 s. README.md sets no limit on additions.
+
+**Seen:** it works for 2 minutes, prints "the solver stopped at 43476.00476837158 s: it ran out of steps", and exits with 3. With `--max-steps 3000000` the answer is right, after 3.5 minutes. The time goes as the square of the lines: 21,600 take 12 s, and 43,200 take 52 s.
+
+### For the owner to decide
+
+README.md names both of these.
+
+6. **Should a batch that's diluted to exactly the limit meet it?** The review above found no harm in four tries, but it often doesn't. Take 1 L with 0.27 mol/L of an inert impurity, add 2 L of solvent, and set the limit at 0.09 mol/L. The report says "No sampled time meets the impurity limit", and then that the best sample is too close to call. Of 2,000 such batches, rounding put over the limit a fifth of those diluted at once, two fifths of those diluted by a flow, and nearly four fifths of those whose impurity a reaction had made. Each was named as too close to call.
+7. **Should a limit below `--atol` be refused?** `limit A <= 0 mol/L` is a natural way to ask that no starting material be left, and the advice then depends on the samples. Take `A -> P; k 1000`, from 1 mol/L, for 8 h. Sampled every second, the stop is at 2.3 min. Sampled every 10 min, no sampled time meets the limit.

@@ -637,3 +637,59 @@ test "a reaction waits for more of a base of order 0, but not for a catalyst" wi
       """
   })
 }
+
+test "a # for a triple bond is refused, and isn't taken for a comment" with scenarios {
+  input = """
+    # C#N is a nitrile.
+    species MeO- CH3O^- 2 mol/L
+    species ArBr BrC6H4C#N 1 mol/L
+    species ArOMe CH3OC6H4C#N
+    species Br- Br^-
+    reaction snar: ArBr + MeO- -> ArOMe + Br-; k 1e-3
+    temperature 25 C at 0 s
+    sample every 30 min until 1 h
+    product ArOMe
+    limit ArBr <= 0.05 mol/L
+    """
+  with_tool(() => {
+    expect run_command("--no-steps -", input: input) == CommandResult {
+      exit_code: 1,
+      stderr: "stiff-batch: line 3: '#' can't be part of a word, and a comment needs a space before it\n",
+    }
+  })
+}
+
+test "a comment may hold anything" with scenarios {
+  input = """
+    #C#N is a nitrile.
+    species MeO- CH3O^- 2 mol/L\t# after a tab
+    species ArBr BrC6H4CN 1 mol/L # BrC6H4C#N, lot #7
+      ## indented
+    species ArOMe CH3OC6H4CN #2 mol/L
+    species Br- Br^-
+    reaction snar: ArBr + MeO- -> ArOMe + Br-; k 1e-3 #; order ArBr 0
+    temperature 25 C at 0 s
+    sample every 30 min until 1 h #
+    product ArOMe
+    limit ArBr <= 0.05 mol/L
+    """
+  stdout = """
+    Concentrations (mol/L)
+    time/min   T/C     MeO-       ArBr     ArOMe       Br-  limit
+           0  25.0        2          1         0         0  over
+          30  25.0   1.0901  0.0900958  0.909904  0.909904  over
+          60  25.0  1.01385  0.0138511  0.986149  0.986149  ok <- stop
+
+    Material through each reaction (mol/L)
+    reaction  by 60 min
+    snar       0.986149
+
+    Best stop: 60 min, with 0.986149 mol/L of ArOMe.
+    The impurity is then 0.0138511 mol/L, which meets ArBr <= 0.05 mol/L.
+    That's the last sample, so a longer batch may give more.
+
+    """
+  with_tool(() => {
+    expect run_command("--no-steps -", input: input) == CommandResult { exit_code: 0, stdout }
+  })
+}

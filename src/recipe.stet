@@ -45,7 +45,7 @@ pub fn parse(text: Str, max_steps: Int) -> Recipe {
 
 fn each_statement(text: Str, handle: fn(Str, [Str]) fails Mistake) {
   for index, line in text.trim_prefix("\u{feff}").lines() {
-    words = line.cut('#').0.words().list()
+    words = without_comment(line).words().list()
     if words.is_empty() { continue }
     if words.any(word => word.chars.any(c => c.is_unsafe_to_print())) {
       fail Refusal { line: index + 1, message: "this line has a control character" }
@@ -53,6 +53,18 @@ fn each_statement(text: Str, handle: fn(Str, [Str]) fails Mistake) {
 
     handle(words[0], words[1..]) catch e { fail Refusal { line: index + 1, message: e.message } }
   }
+}
+
+spec fn starts_comment(line: Str, at: Size) -> Bool {
+  line[at] == '#' and (at == 0 or line[at - 1] is ' ' | '\t')
+}
+
+fn without_comment(line: Str) -> Str {
+  // What's dropped is a whole comment, and never part of a word.
+  claim line.starts_with(result) and not result.has('#')
+  claim result.size == line.size or starts_comment(line, result.size)
+
+  line.cut('#').0
 }
 
 // What has been read so far.

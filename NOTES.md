@@ -14,6 +14,7 @@
 7. A recipe with no `volume` line gives the same answers as it did before there were additions.
 8. An order changes only how fast a reaction runs. What it uses and makes is still what its equation says, so it never runs on a reactant that's used up.
 9. A recipe with no orders gives the same answers as it did before there were orders.
+10. No part of a word in a recipe is ever dropped as a comment.
 
 ## Other rules that a user would notice
 - The limit is on the sum of the species that the chemist names, in mol/L or as a molar percentage of the product. It's judged on each sample's concentrations, so dilution can bring a batch back within it.

@@ -33,6 +33,7 @@ The report has a table of concentrations and one of reactions, and ends with:
     product P
     limit tar <= 0.005 mol/L
 
+- **Comments** start with `#`, at the start of a line or after a space or a tab, and may hold anything. A line whose first `#` is anywhere else is refused, so write a nitrile as `CN`.
 - **Formulas** may have brackets, and a charge after `^`, as in `[Fe(CN)6]^4-`. Any capital with its small letters counts as a kind of atom, so groups such as `Ph` or `Boc` work too.
 - **Reactions** follow mass action: each coefficient is also an order, unless the reaction gives its own, as below. Put spaces around coefficients, `+` and arrows. Rate constants are always in mol, L and seconds. A plain `k` doesn't depend on temperature, and the other two forms follow Arrhenius.
 - **The temperature** starts at time 0, runs straight from each point to the next, and holds after the last. Two points at one time make a jump.
@@ -97,9 +98,10 @@ The report gives no warning of these. To check a result, run it again with a muc
 
 ## What's proved, and what isn't
 
-The proofs start from what has been read. Reading the recipe is only tested: its formulas, equations, orders, times, additions and limit. Nor is it proved that the curves are right, or that a run gets to its end. So the rules on the stop hold for the computed amounts, which can be wrong (see Limits of accuracy, and REVIEWS.md).
+Apart from its comments, reading the recipe is only tested: its formulas, equations, orders, times, additions and limit. Nor is it proved that the curves are right, or that a run gets to its end. So the rules on the stop hold for the computed amounts, which can be wrong (see Limits of accuracy, and REVIEWS.md).
 
 Proved, for every input:
+- **Comments.** All that's cut from a line as a comment runs from a `#` at its start, or after a space or a tab, to its end. So it's never part of a word. The check of a line's `#` fails only if the first one is anywhere else.
 - **Balance.** A reaction passes the balance check if and only if each kind of atom and the charge balance exactly.
 - **Orders.** An order changes only how fast a reaction runs. Two parts of that are proved. A reactant's power is worked out as its order if it has one, and otherwise as the sum of its coefficients. The moles that a reaction uses and makes of each species are worked out from its equation alone. Putting those together into rates and amounts is only tested.
 - **Negative concentrations.** No sample has one. Every step and every addition is checked, and the solver never keeps a result that has one. It retries a refused step shorter, from the same concentrations, or else gives up. That a step doesn't hide a negative by rounding it up is only tested.

@@ -45,7 +45,12 @@ pub fn parse(text: Str, max_steps: Int) -> Recipe {
 
 fn each_statement(text: Str, handle: fn(Str, [Str]) fails Mistake) {
   for index, line in text.trim_prefix("\u{feff}").lines() {
-    words = without_comment(line).words().list()
+    statement = without_comment(line) else fail Refusal {
+      line: index + 1,
+      message: "'#' can't be part of a word, and a comment needs a space before it",
+    }
+
+    words = statement.words().list()
     if words.is_empty() { continue }
     if words.any(word => word.chars.any(c => c.is_unsafe_to_print())) {
       fail Refusal { line: index + 1, message: "this line has a control character" }
@@ -59,12 +64,19 @@ spec fn starts_comment(line: Str, at: Size) -> Bool {
   line[at] == '#' and (at == 0 or line[at - 1] is ' ' | '\t')
 }
 
-fn without_comment(line: Str) -> Str {
+// Returns none if the first # is in a word, where it may stand for a triple bond.
+fn without_comment(line: Str) -> Str? {
   // What's dropped is a whole comment, and never part of a word.
-  claim line.starts_with(result) and not result.has('#')
-  claim result.size == line.size or starts_comment(line, result.size)
+  claim if result is some(kept) {
+    line.starts_with(kept)
+      and not kept.has('#')
+      and (kept.size == line.size or starts_comment(line, kept.size))
+  } else {
+    line.find('#') is some(first) and not starts_comment(line, first)
+  }
 
-  line.cut('#').0
+  (before, some(_)) = line.cut('#') else return line
+  if before.is_empty() or before.ends_with(" ") or before.ends_with("\t") { before } else { none }
 }
 
 // What has been read so far.

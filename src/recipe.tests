@@ -85,6 +85,9 @@ test "each other mistake is refused at its line" {
   for (line, wanted) in [
     ("stir fast", "expected species,"),
     ("species a\u{1b} C", "this line has a control"),
+    ("species x C 1 mol/L# note", "'#' can't be part of a word"),
+    ("species x#1 C # note", "'#' can't be part of a word"),
+    ("sample at 1 s\u{c}# note", "'#' can't be part of a word"),
     ("species acid HBr", "there's already a species"),
     ("species + C", "'+' can't be a name"),
     ("species x Fe3+", "'Fe3+' isn't a formula"),

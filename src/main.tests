@@ -693,3 +693,133 @@ test "a comment may hold anything" with scenarios {
     expect run_command("--no-steps -", input: input) == CommandResult { exit_code: 0, stdout }
   })
 }
+
+test "a base of order 0 runs out in a fast equilibrium" with scenarios {
+  input = """
+    species aniline C6H5NH2 1 mol/L
+    species BnBr C6H5CH2Br 1 mol/L
+    species base N(C2H5)3 0.5 mol/L
+    species water H2O 0.1 mol/L
+    species monoH+ C6H5NH2C7H7^+
+    species mono C6H5NHC7H7
+    species di C6H5N(C7H7)2
+    species BnOH C7H7OH
+    species baseH+ HN(C2H5)3^+
+    species Br- Br^-
+    reaction alkylate: aniline + BnBr -> monoH+ + Br-; k 1e-4 at 25 C Ea 50 kJ/mol
+    reaction deprotonate: monoH+ + base -> mono + baseH+; k 1e9; order base 0
+    reaction reprotonate: mono + baseH+ -> monoH+ + base; k 1e9
+    reaction overreact: mono + BnBr + base -> di + baseH+ + Br-; k 6e-6 at 25 C Ea 70 kJ/mol
+    reaction hydrolyze: BnBr + water + base -> BnOH + baseH+ + Br-; A 2e8 Ea 80 kJ/mol
+    temperature 25 C at 0 min
+    temperature 60 C at 30 min
+    temperature 60 C at 150 min
+    temperature 25 C at 180 min
+    sample every 15 min until 3 h
+    product mono
+    limit di + BnOH <= 6% of product
+    """
+  stdout = """
+    Concentrations (mol/L)
+    time/min   T/C   aniline      BnBr       base      water     monoH+      mono          di         BnOH    baseH+       Br-  limit
+           0  25.0         1         1        0.5        0.1          0         0           0            0         0         0  ok
+          15  42.5  0.856573  0.856022   0.372231  0.0998083  0.0162087   0.12686  0.00035901   0.00019172  0.127769  0.143978  ok
+          30  60.0  0.608418  0.605001   0.195717  0.0993196  0.0907159   0.29813  0.00273628  0.000680378  0.304283  0.394999  ok
+          45  60.0  0.419299  0.413095  0.0825807  0.0989781   0.169486  0.406033  0.00518241    0.0010219  0.417419  0.586905  ok
+          60  60.0  0.320519  0.313339  0.0289714  0.0988788   0.215632   0.45779  0.00605855    0.0011212  0.471029  0.686661  ok
+          75  60.0  0.259749  0.252375      trace  0.0988605   0.247625  0.486391  0.00623477   0.00113952       0.5  0.747625  ok <- stop
+          90  60.0  0.218548  0.211174      trace  0.0988605   0.288826  0.486391  0.00623477   0.00113952       0.5  0.788826  ok
+         105  60.0  0.188771  0.181397      trace  0.0988605   0.318603  0.486391  0.00623477   0.00113952       0.5  0.818603  ok
+         120  60.0  0.166245  0.158871      trace  0.0988605   0.341129  0.486391  0.00623477   0.00113952       0.5  0.841129  ok
+         135  60.0  0.148609  0.141235      trace  0.0988605   0.358765  0.486391  0.00623477   0.00113952       0.5  0.858765  ok
+         150  60.0  0.134427  0.127053      trace  0.0988605   0.372947  0.486391  0.00623477   0.00113952       0.5  0.872947  ok
+         165  42.5   0.12675  0.119376      trace  0.0988605   0.380624  0.486391  0.00623477   0.00113952       0.5  0.880624  ok
+         180  25.0  0.124267  0.116893      trace  0.0988605   0.383107  0.486391  0.00623477   0.00113952       0.5  0.883107  ok
+
+    Material through each reaction (mol/L)
+    reaction       by 75 min  by 180 min
+    alkylate        0.740251    0.875733
+    deprotonate  5.51169e+11  2.0833e+12
+    reprotonate  5.51169e+11  2.0833e+12
+    overreact     0.00623477  0.00623477
+    hydrolyze     0.00113952  0.00113952
+
+    Best stop: 75 min, with 0.486391 mol/L of mono.
+    The impurity is then 0.00737429 mol/L, which meets di + BnOH <= 6% of product.
+
+    """
+  with_tool(() => {
+    expect run_command("--no-steps -", input: input) == CommandResult { exit_code: 0, stdout }
+  })
+}
+
+test "a fed reactant of order 0 builds up, at the tolerances for checking a result" with scenarios {
+  input = """
+    species A C2H4 1 mol/L
+    species B C3H6
+    species P C5H10
+    reaction r: A + B -> P; k 0.01; order B 0
+    temperature 25 C at 0 s
+    volume 1 L
+    add dose: 1 L from 0 h to 2 h; B 2 mol/L
+    sample every 1 h until 90 min
+    product P
+    limit B <= 0.01 mol/L
+    """
+  stdout = """
+    Concentrations (mol/L)
+    time/min   T/C   V/L            A           B         P  limit
+           0  25.0     1            1           0         0  ok
+          60  25.0   1.5   0.00681258  0.00681258  0.659854  ok <- stop
+          90  25.0  1.75  8.89333e-11    0.285714  0.571429  over
+
+    Material through each reaction (mol)
+    reaction  by 60 min  by 90 min
+    r          0.989781          1
+
+    Best stop: 60 min, with 0.989781 mol of P.
+    The impurity is then 0.00681258 mol/L, which meets B <= 0.01 mol/L.
+    By then, 50% of dose has gone in.
+
+    """
+  with_tool(() => {
+    expect run_command("--no-steps --rtol 1e-10 --atol 1e-40 -", input: input)
+      == CommandResult { exit_code: 0, stdout }
+  })
+}
+
+test "a reactant of order 0 builds up between fast reactions, on a ramp" with scenarios {
+  input = """
+    species A CH2
+    species B CH2 1 mol/L
+    reaction slow: A -> B; k 1e5; order A 0
+    reaction fast: A -> B; k 1e10
+    reaction back: B -> A; k 1e4 at 25 C Ea 70 kJ/mol
+    temperature 25 C at 0 min
+    temperature 76 C at 45 min
+    sample every 30 min until 1 h
+    product A
+    limit B <= 1 mol/L
+    """
+  stdout = """
+    Concentrations (mol/L)
+    time/min   T/C            A         B  limit
+           0  25.0            0         1  ok
+          30  59.0  8.00225e-06  0.999992  ok
+          60  76.0   5.1843e-05  0.999948  ok <- stop
+
+    Material through each reaction (mol/L)
+    reaction    by 60 min
+    slow        2.763e+08
+    fast      7.14036e+08
+    back      9.90336e+08
+
+    Best stop: 60 min, with 5.1843e-05 mol/L of A.
+    The impurity is then 0.999948 mol/L, which meets B <= 1 mol/L.
+    That's the last sample, so a longer batch may give more.
+
+    """
+  with_tool(() => {
+    expect run_command("--no-steps -", input: input) == CommandResult { exit_code: 0, stdout }
+  })
+}

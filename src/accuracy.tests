@@ -175,26 +175,113 @@ fn with_zero_orders(take batch: PlainBatch, edit rng: random.Rng) -> PlainBatch 
   batch
 }
 
-test "drawn slow batches whose reactants run out give what the model does in thin slices" {
-  set_time_limit(120s)
-  var rng = random.new(each(0..40))
-  moments = [0.0, 10.0, 25.0, 40.0, 60.0]
-  var batch = with_zero_orders(draw_fed_batch(edit rng, moments), edit rng)
+const slow_times = [0.0, 10.0, 25.0, 40.0, 60.0]
+
+fn draw_slow_batch(edit rng: random.Rng) -> PlainBatch {
+  var batch = with_zero_orders(draw_fed_batch(edit rng, slow_times), edit rng)
   batch.points = [(0.0, 290.0), (25.0, 305.0), (25.0, 285.0)]
   for edit reaction in batch.reactions {
     reaction.forward.value = 0.05 * rng.float()
     if edit reaction.backward is some(rate) { rate.value = 0.05 * rng.float() }
   }
 
-  coarse = batch.solve(moments, slices: 2_000)
-  fine = batch.solve(moments, slices: 4_000)
-  parsed = recipe.parse(recipe_text(batch, moments, edit rng), 1000)
+  batch
+}
+
+test "drawn slow batches whose reactants run out give what the model does in thin slices" {
+  set_time_limit(120s)
+  var rng = random.new(each(0..40))
+  batch = draw_slow_batch(edit rng)
+  coarse = batch.solve(slow_times, slices: 2_000)
+  fine = batch.solve(slow_times, slices: 4_000)
+  parsed = recipe.parse(recipe_text(batch, slow_times, edit rng), 1000)
   for at, sample in solver.run(parsed.batch).samples {
     moles_through = sample.extents.map(extent => extent * sample.liters)
     for place, found in sample.concentrations + moles_through {
       // Halving the slices halves the model's error, so this takes most of it away.
       expect found.is_near(2.0 * fine[at][place] - coarse[at][place], 1e-5)
     }
+  }
+}
+
+// These are the tolerances for checking a result.
+const checking = Tolerance { relative: 1e-10, absolute: 1e-40 }
+
+// A run that has stalled shows as one that's out of steps.
+fn samples_at(text: Str, tolerance: Tolerance) -> List<solver.Sample> {
+  settings = solver.Settings { tolerance, max_steps: 50_000 }
+  solver.run(recipe.parse(text, 1000).batch, settings).samples
+}
+
+test "checking a drawn batch whose reactants run out or build up confirms its result" {
+  set_time_limit(120s)
+  var rng = random.new(each(0..40))
+  batch = draw_slow_batch(edit rng)
+  text = recipe_text(batch, slow_times, edit rng)
+  checked = samples_at(text, checking)
+  for at, sample in samples_at(text, Tolerance {}) {
+    wanted = checked[at].concentrations + checked[at].extents
+    for place, found in sample.concentrations + sample.extents {
+      expect (found - wanted[place]).abs() <= 1e-6 * wanted[place].abs() + 1e-11
+    }
+  }
+}
+
+fn draw_power(edit rng: random.Rng, least: F64, most: F64) -> F64 {
+  10.0.pow(least + (most - least) * rng.float())
+}
+
+test "a base of order 0 runs out in a drawn fast equilibrium, which then stays where it is" {
+  set_time_limit(120s)
+  var rng = random.new(each(0..12))
+  forward = draw_power(edit rng, 7.0, 10.0)
+  ratio = draw_power(edit rng, -1.0, 0.5)
+  base = 0.1 + 0.3 * rng.float()
+  text = """
+    species X NH 1 mol/L
+    species acid NH 0.01 mol/L
+    species base C {base} mol/L
+    species free N
+    species salt CH
+    reaction make: X -> acid; k 1e-3
+    reaction take: acid + base -> free + salt; k {forward}; order base 0
+    reaction give: free + salt -> acid + base; k {ratio * forward}
+    temperature 25 C at 0 s
+    sample every 5 min until 1 h
+    product free
+    limit acid <= 1 mol/L
+    """
+  for sample in samples_at(text, each(Tolerance {}, Tolerance { absolute: 1e-40 }))[1..] {
+    // While there's base, ratio * salt^2 = acid = made - salt.
+    made = 1.01 - (-1e-3 * sample.seconds).exp()
+    salt = min(((1.0 + 4.0 * ratio * made).sqrt() - 1.0) / (2.0 * ratio), base)
+    expect sample.concentrations[4].is_near(salt, 1e-7)
+    expect sample.concentrations[2].is_near(base - salt, 1e-7)
+  }
+}
+
+test "a reactant of order 0 builds up between drawn fast reactions, once its supply passes its use" {
+  set_time_limit(120s)
+  var rng = random.new(each(0..12))
+  supply = Rate { value: draw_power(edit rng, 2.0, 7.0), kilojoules: 70.0 }
+  use = supply.value * draw_power(edit rng, 0.2, 1.5)
+  drain = draw_power(edit rng, 9.0, 11.0)
+  text = """
+    species A C
+    species B C 1 mol/L
+    reaction supply: B -> A; k {supply.value} at 25 C Ea 70 kJ/mol
+    reaction use: A -> B; k {use}; order A 0
+    reaction drain: A -> B; k {drain}
+    temperature 25 C at 0 s
+    temperature 80 C at 1 h
+    sample every 10 min until 1 h
+    product A
+    limit B <= 1 mol/L
+    """
+  for sample in samples_at(text, each(Tolerance {}, checking)) {
+    k = supply.at(sample.kelvin)
+    steady = max(k - use, 0.0) / (k + drain)
+    expect sample.concentrations[0].is_near(steady, 1e-6 * steady + 1e-20)
   }
 }
 

@@ -112,7 +112,7 @@ Proved, for every input:
 
 Only tested:
 - Accuracy, against exact formulas, Robertson's published solution and separate solvers in test/. On drawn recipes, with rate constants from 1e-3 to 1e5, ramps, jumps, additions and orders, every concentration, extent and volume has to match a plain model to a part in a million, plus 1e-11 mol/L, mol or L. With constants up to 1e10, a quench has to end the same with more samples, and a jump in temperature or a charge the same without the wait before it.
-- That a reaction stops when a reactant of order 0 runs out, and takes up what arrives later. This is tested against exact formulas, and on drawn slow batches against a model in thin slices of time, to 1e-5 mol/L or mol.
+- That a reaction stops when a reactant of order 0 runs out, and takes up what arrives later. This is tested against exact formulas, and on drawn slow batches against a model in thin slices of time, to 1e-5 mol/L or mol. Those batches have to give the same with `--rtol 1e-10 --atol 1e-40`. Running out in a fast equilibrium and building up between fast reactions are tested against formulas, with drawn constants.
 - That the advice names a better sample that's too close to the limit to call, and each addition that's unfinished at the stop.
 - That atoms are conserved, and that concentrations agree with what passed through the reactions, on random stiff networks.
 - That the moles of each species are what the vessel began with, plus what was added, plus what its reactions made, less what they used. This is tested on drawn fed batches, whose flows and samples are as close as times can be, with and without orders.

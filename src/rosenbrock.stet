@@ -130,6 +130,7 @@ fn take_step(
     factors: try kinetics.pattern.factor(matrix),
   }
 
+  allowance = Allowance { tolerance, noise: system.noise(start, ramp, seconds, tolerance) }
   var increments = List<State>(), reached = copy start
   for stage in stages {
     reached = start.plus(increments, stage.advance)
@@ -148,7 +149,7 @@ fn take_step(
     }
 
     // For whatever has a steady rate, a stage's equations give `drift` times the step's total.
-    increments.push(try system.solve(explicit, stage.drift, start.concentrations, tolerance))
+    increments.push(try system.solve(explicit, stage.drift, start.concentrations, allowance))
   }
 
   // The last stage starts from the answer of order 3, so its increment is also the error estimate.
@@ -164,7 +165,7 @@ fn take_step(
   end_kelvin = ramp.kelvin_after(seconds)
   halvings = max(
     max(kinetics.most_halvings(ramp.start_kelvin, end_kelvin), end_liters.log2()),
-    tolerance.most_halvings(start.concentrations, state.concentrations),
+    allowance.most_halvings(start.concentrations, state.concentrations),
   )
 
   // Below 2e-308 a float loses its digits, until even its sign is noise that no retry would cure.
@@ -175,8 +176,8 @@ fn take_step(
   turnover =
     kinetics.gross_rates(state.concentrations, end_kelvin).map(rate => rate.abs() * seconds)
   estimate = max(
-    tolerance.concentration_error(last.concentrations, start.concentrations, state.concentrations),
-    tolerance.extent_error(last.extents, state.extents, turnover),
+    allowance.concentration_error(last.concentrations, start.concentrations, state.concentrations),
+    allowance.extent_error(last.extents, state.extents, turnover),
   )
 
   // A long step could pass a corner and come back, so the whole of its path is checked.
@@ -188,7 +189,7 @@ fn take_step(
     error = if scarce.has(need.species) {
       tolerance.excess_error(highest, turnover[need.reaction])
     } else {
-      tolerance.concentration_error([min(lowest, 0.0)], [first], [final])
+      max(-lowest, 0.0) / allowance.for_species(need.species, max(first, final.abs()))
     }
 
     overrun = max(overrun, error)
@@ -257,6 +258,44 @@ type StageSystem {
   factors: linear.Factors,
 }
 
+// A reactant of order 0 is used at the same rate however little there is. So near zero it can be
+// the small difference of large amounts, whose rounding no shorter step would remove. This returns
+// how far that rounding can move each value in a step.
+fn StageSystem.noise(self, start: State, ramp: Ramp, seconds: F64, tolerance: Tolerance) -> State {
+  amounts = start.concentrations
+  var noise = State {
+    concentrations: List.filled(amounts.size, 0.0),
+    extents: List.filled(start.extents.size, 0.0),
+  }
+
+  var stocked = Set<Size>()
+  for need in @kinetics.needs {
+    if not @scarce.has(need.species) { stocked.add(need.species) }
+  }
+
+  if stocked.is_empty() { return noise }
+  for reaction, rate in @kinetics.gross_rates(amounts, ramp.start_kelvin) {
+    rounding = rate_rounding * rate * seconds
+    changes = @kinetics.changes[reaction]
+    is_felt = changes.any(
+      change => stocked.has(change.species)
+        and rounding > settled_share * tolerance.relative * amounts[change.species]
+    )
+    if not is_felt { continue }
+
+    // Fast reactions undo most of it, and pass some on to other species.
+    var pushed = List.filled(amounts.size, 0.0)
+    for change in changes { pushed[change.species] = change.moles * rounding }
+    moved = @factors.solve(pushed)
+    for species, amount in moved { noise.concentrations[species] += amount.abs() }
+    for partial in @partials {
+      noise.extents[partial.reaction] += (@weight * partial.value * moved[partial.species]).abs()
+    }
+  }
+
+  noise
+}
+
 // One solve would be exact but for rounding, which grows with stiffness and would leak atoms. So
 // this goes on solving for whatever the extents and the concentrations still disagree by.
 fn StageSystem.solve(
@@ -264,7 +303,7 @@ fn StageSystem.solve(
   take explicit: List<F64>,
   inflow_share: F64,
   start: [F64],
-  tolerance: Tolerance,
+  allowance: Allowance,
 ) -> State? {
   var concentrations = List.filled(start.size, 0.0), extents = explicit
   for refinements in 0..=max_refinements {
@@ -281,8 +320,8 @@ fn StageSystem.solve(
     }
 
     if refinements > 0
-        and tolerance.concentration_error(correction, start, concentrations) <= settled_share
-        and @rations_are_settled(correction, start, concentrations, tolerance) {
+        and allowance.concentration_error(correction, start, concentrations) <= settled_share
+        and @rations_are_settled(correction, start, concentrations, allowance.tolerance) {
       return State { concentrations, extents }
     }
   }
@@ -344,16 +383,24 @@ fn add_scaled(edit totals: [F64], scale: F64, values: [F64]) {
   for at, value in values { totals[at] += scale * value }
 }
 
+// The error that one step may add to each value, which can't be less than the noise in it.
+type Allowance { tolerance: Tolerance, noise: State }
+
+fn Allowance.for_species(self, species: Size, amount: F64) -> F64 {
+  @tolerance.absolute + @noise.concentrations[species] + @tolerance.relative * amount
+}
+
 // Returns the worst of the errors, each measured against the larger of two amounts of its species.
-fn Tolerance.concentration_error(self, errors: [F64], first: [F64], second: [F64]) -> F64 {
-  worst_ratio(errors, at => @absolute + @relative * max(first[at].abs(), second[at].abs()))
+fn Allowance.concentration_error(self, errors: [F64], first: [F64], second: [F64]) -> F64 {
+  worst_ratio(errors, at => @for_species(at, max(first[at].abs(), second[at].abs())))
 }
 
 // Returns the most times that any concentration halves, leaving out what's too small to matter.
-fn Tolerance.most_halvings(self, before: [F64], after: [F64]) -> F64 {
+fn Allowance.most_halvings(self, before: [F64], after: [F64]) -> F64 {
   var steepest = 1.0
   for at, amount in before {
-    steepest = max(steepest, (amount + @absolute) / (after[at].abs() + @absolute))
+    least = @for_species(at, 0.0)
+    steepest = max(steepest, (amount + least) / (after[at].abs() + least))
   }
 
   steepest.log2()
@@ -363,10 +410,13 @@ fn Tolerance.most_halvings(self, before: [F64], after: [F64]) -> F64 {
 const rate_rounding = 1e-13
 
 // `turnover` is what went through each reaction during the step, counting both directions.
-fn Tolerance.extent_error(self, errors: [F64], extents: [F64], turnover: [F64]) -> F64 {
+fn Allowance.extent_error(self, errors: [F64], extents: [F64], turnover: [F64]) -> F64 {
   worst_ratio(
     errors,
-    at => @absolute + @relative * extents[at].abs() + rate_rounding * turnover[at],
+    at => @tolerance.absolute
+      + @tolerance.relative * extents[at].abs()
+      + rate_rounding * turnover[at]
+      + @noise.extents[at],
   )
 }
 

@@ -1,8 +1,7 @@
 # Notes
 
 ## Open questions about the spec
-1. What should a reaction do when a reactant of order 0 runs out? The ticket says that the rate doesn't depend on it, but going on would break rule 2 or rule 5. For now the reaction stops, and then goes only as fast as that reactant arrives.
-2. Should a catalyst of order 0 have to be there at all? For now it needn't, since the ticket says that the rate doesn't depend on it and no rule is broken. So its reaction runs even before it's added.
+None.
 
 ## Rules that must always hold
 1. A reaction whose atoms or charges don't balance exactly is refused, and one that balances isn't refused as unbalanced.
@@ -15,6 +14,7 @@
 8. An order changes only how fast a reaction runs. What it uses and makes is still what its equation says, so it never runs on a reactant that's used up.
 9. A recipe with no orders gives the same answers as it did before there were orders.
 10. No part of a word in a recipe is ever dropped as a comment.
+11. No result rests on a cycle of order 0 that's running on next to nothing, as README.md defines that. The run gives up instead.
 
 ## Other rules that a user would notice
 - The limit is on the sum of the species that the chemist names, in mol/L or as a molar percentage of the product. It's judged on each sample's concentrations, so dilution can bring a batch back within it.

@@ -55,6 +55,11 @@ When a measured rate law doesn't follow the equation, end a one-way reaction wit
 - A catalyst of order 0, or any species that the reaction gives back in full, needn't be there at all. Give it order 1 if the reaction should wait for it.
 - A `<=>` reaction can't have orders, so write it as two one-way reactions.
 
+**A cycle of order 0** is a ring of reactions in which each uses, at order 0, what the one before it made. It keeps its full pace however little it holds, so once its catalyst has died, the result would hang on just when that counts as gone.
+- The cycle is *running on next to nothing* while each of its species is below 1e-20 mol/L, and nothing else makes or feeds one at 1e-20 mol/L a second.
+- If more than a millionth of all that passes through one of its reactions does so then, and more than 1e-12 mol/L, the run gives up. It prints no results, and exits with 3. It gives the same reason if the solver stalls then.
+- So a cycle that's still empty, is filling or holds a real amount is answered as usual. To follow a catalyst as it dies, give it order 1.
+
 ## Adding reagents while the batch runs
 
 These lines can go anywhere in a recipe. examples/fed.txt is a whole fed batch.
@@ -91,7 +96,7 @@ The exit code is 0 for a report, even one that finds no stop, 1 for a refused re
 
 The report gives no warning of these. To check a result, run it again with a much smaller `--rtol` and `--atol`.
 - **Amounts below `--atol`** can be wrong by many powers of ten, and so can whatever depends on them: a limit that low, a percentage of a trace of product, or an autocatalyst that grows from there. One that has all but died out may come back far too soon, whatever `--atol` is.
-- **A cycle of reactions of order 0** keeps its full pace on next to nothing. So if all of its species have sunk below `--atol`, what passes through it can't be trusted, and the solver may give up. It also gives up on feeding an empty cycle some 1e18 times slower than the cycle turns.
+- **Filling an empty cycle of order 0** some 1e18 times slower than the cycle turns can make the solver run out of steps.
 - **A sample very near the limit** can be judged wrongly, since amounts are only good to about `--rtol`, or less. One that's diluted to exactly the limit may be rounded over it, and be too close to call.
 - **Oscillations** that set in during a batch can start late, or be missed if they're very fast.
 - **In a loop of fast reversible reactions,** the net amount through each depends on the last digits of the rate constants. Rounding alone can move it by 1e-5 mol/L in a day, and rounded constants can drive huge amounts around the loop. The concentrations aren't sensitive to this.
@@ -113,6 +118,7 @@ Proved, for every input:
 Only tested:
 - Accuracy, against exact formulas, Robertson's published solution and separate solvers in test/. On drawn recipes, with rate constants from 1e-3 to 1e5, ramps, jumps, additions and orders, every concentration, extent and volume has to match a plain model to a part in a million, plus 1e-11 mol/L, mol or L. With constants up to 1e10, a quench has to end the same with more samples, and a jump in temperature or a charge the same without the wait before it.
 - That a reaction stops when a reactant of order 0 runs out, and takes up what arrives later. This is tested against exact formulas, and on drawn slow batches against a model in thin slices of time, to 1e-5 mol/L or mol. Those batches have to give the same with `--rtol 1e-10 --atol 1e-40`. Running out in a fast equilibrium and building up between fast reactions are tested against formulas, with drawn constants.
+- That a cycle of order 0 gives no results when it runs on next to nothing, and otherwise matches its formula, on drawn cycles.
 - That the advice names a better sample that's too close to the limit to call, and each addition that's unfinished at the stop.
 - That atoms are conserved, and that concentrations agree with what passed through the reactions, on random stiff networks.
 - That the moles of each species are what the vessel began with, plus what was added, plus what its reactions made, less what they used. This is tested on drawn fed batches, whose flows and samples are as close as times can be, with and without orders.

@@ -463,9 +463,8 @@ test "a drawn cycle that's left with next to nothing gives no results, at any to
     "add cat: 0 L at 0 s; early 1e-3 mol\nreaction wake: early -> c0; k 1e-22",
   )
 
-  expect samples_at(cycle.text + lines, each(Tolerance {}, rough, Tolerance {
-    absolute: 1e-40,
-  })) fails solver.Stuck { .. }
+  tolerance = each(Tolerance {}, rough, Tolerance { absolute: 1e-40 })
+  expect samples_at(cycle.text + lines, tolerance) fails solver.Stuck { obstacle: :idle_cycle, .. }
 }
 
 test "a drawn cycle turns for just as long as it holds a real amount" {

@@ -39,6 +39,7 @@ fn simulate_batch(options: Options) -> Report {
 table explain(obstacle: solver.Obstacle) -> Str {
   :out_of_steps  => "it ran out of steps. Raise --max-steps or --rtol, or slow the fastest reactions"
   :step_vanished => "no step is small enough. Look for a rate that's too large to compute"
+  :idle_cycle    => "a cycle of order 0 is running on next to nothing. Give its catalyst order 1"
   :overflow      => "the volume or an amount is too large to compute"
 }
 

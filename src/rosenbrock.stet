@@ -1,14 +1,15 @@
 // One step of RODAS4, an L-stable Rosenbrock method of order 4 with an error estimate of order 3.
 // See Hairer and Wanner, "Solving Ordinary Differential Equations II", sections IV.7 and VI.4.
 
+import ./cycle
 import ./dosing { Portion }
 import ./kinetics { Kinetics, Partial, last_trace }
 import ./linear { Entry }
 import ./temperature { Ramp }
 
-// Both are in mol/L. An extent is how much has passed through a reaction, and is diluted like the
-// rest.
-pub data State { concentrations: List<F64>, extents: List<F64> }
+// All are in mol/L. An extent is how much has passed through a reaction, and is diluted like the
+// rest. `idled` has the part of each extent that went round a cycle on next to nothing.
+pub data State { concentrations: List<F64>, extents: List<F64>, idled: Map<Size, F64> = Map() }
 
 // The error that one step may add to each value.
 pub data Tolerance { relative: F64 = 1e-8, absolute: F64 = 1e-20 }
@@ -88,16 +89,40 @@ pub fn attempt(
   // see. So a step keeps to the side that it starts on, and going past the corner is an error. The
   // margin stops a supply that just matches its use from changing sides with every rounding.
   corner = last_trace * (1.0 + 0.5 * tolerance.relative)
-  var scarce = Set<Size>()
-  for need in kinetics.needs {
-    if start.concentrations[need.species] <= corner { scarce.add(need.species) }
+  scarce = kinetics.scarce_in(start.concentrations, corner)
+  var trial = try if scarce.is_empty() {
+    take_step(kinetics, scarce, start, ramp, seconds, tolerance, inflow)
+  } else {
+    take_step(kinetics.rationed(scarce), scarce, start, ramp, seconds, tolerance, inflow)
   }
 
-  if scarce.is_empty() {
-    return take_step(kinetics, scarce, start, ramp, seconds, tolerance, inflow)
+  if not kinetics.cyclic.is_empty() {
+    trial.state.tally_idling(kinetics, start, ramp, seconds, inflow)
   }
 
-  take_step(kinetics.rationed(scarce), scarce, start, ramp, seconds, tolerance, inflow)
+  trial
+}
+
+// Counts what a step from `start` passed through the reactions that were idling at both its ends.
+fn State.tally_idling(
+  edit self,
+  kinetics: Kinetics,
+  start: State,
+  ramp: Ramp,
+  seconds: F64,
+  inflow: Portion,
+) {
+  feed = inflow.per_liter(1.0, share: 1.0 / seconds)
+  at_start = cycle.idle_reactions(kinetics, start.concentrations, ramp.start_kelvin, feed)
+  at_end = cycle.idle_reactions(kinetics, @concentrations, ramp.kelvin_after(seconds), feed)
+  for reaction in at_start.intersection(at_end) {
+    passed = @extents[reaction] - start.extents[reaction] / (1.0 + inflow.liters)
+    @idled.get_or_insert(reaction, 0.0) += passed
+  }
+}
+
+pub fn State.has_idled_too_much(self) -> Bool {
+  @idled.any((reaction, part) => cycle.has_idled_too_much(part, @extents[reaction]))
 }
 
 // `kinetics` already rations the `scarce` species.
@@ -165,7 +190,7 @@ fn take_step(
   end_kelvin = ramp.kelvin_after(seconds)
   halvings = max(
     max(kinetics.most_halvings(ramp.start_kelvin, end_kelvin), end_liters.log2()),
-    allowance.most_halvings(start.concentrations, state.concentrations),
+    allowance.most_halvings(start.concentrations, state.concentrations, kinetics.cyclic),
   )
 
   // Below 2e-308 a float loses its digits, until even its sign is noise that no retry would cure.
@@ -365,6 +390,7 @@ fn State.dilute(edit self, liters: F64) {
   if liters == 1.0 { return }
   for edit amount in @concentrations { amount /= liters }
   for edit extent in @extents { extent /= liters }
+  for _, edit part in @idled { part /= liters }
 }
 
 fn State.plus(self, increments: [State], weights: [F64]) -> State {
@@ -395,11 +421,14 @@ fn Allowance.concentration_error(self, errors: [F64], first: [F64], second: [F64
   worst_ratio(errors, at => @for_species(at, max(first[at].abs(), second[at].abs())))
 }
 
-// Returns the most times that any concentration halves, leaving out what's too small to matter.
-fn Allowance.most_halvings(self, before: [F64], after: [F64]) -> F64 {
+// Returns the most times that any concentration halves, leaving out what's too small to matter. A
+// cycle's species matter until they're next to nothing, whatever the tolerance is.
+fn Allowance.most_halvings(self, before: [F64], after: [F64], cyclic: Set<Size>) -> F64 {
   var steepest = 1.0
   for at, amount in before {
-    least = @for_species(at, 0.0)
+    var least = @tolerance.absolute
+    if cyclic.has(at) { least = min(least, cycle.next_to_nothing) }
+    least += @noise.concentrations[at]
     steepest = max(steepest, (amount + least) / (after[at].abs() + least))
   }
 

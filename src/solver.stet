@@ -1,5 +1,6 @@
 // Runs a batch: chooses each step's size, retries the steps that won't do, and takes the samples.
 
+import ./cycle
 import ./dosing { Dosing, Portion, no_change_between }
 import ./kinetics { Kinetics }
 import ./network { Network }
@@ -31,7 +32,7 @@ pub data Effort { accepted: Int = 0, negative: Int = 0, inaccurate: Int = 0 }
 
 pub data Run { samples: List<Sample>, effort: Effort }
 
-pub type Obstacle = out_of_steps | step_vanished | overflow
+pub type Obstacle = out_of_steps | step_vanished | overflow | idle_cycle
 pub data Stuck { seconds: F64, obstacle: Obstacle }
 
 // Steps grow quickly, so it costs little to start below the time of any reaction.
@@ -110,6 +111,11 @@ pub fn run(batch: Batch, settings: Settings = Settings {}) -> Run {
     }
 
     samples.push(vessel.sample(batch.program))
+  }
+
+  // This waits until the end, since idling is all that a cycle has done when it starts to fill.
+  if vessel.state.has_idled_too_much() {
+    fail Stuck { seconds: vessel.seconds, obstacle: :idle_cycle }
   }
 
   Run { samples, effort: vessel.effort }
@@ -194,7 +200,13 @@ fn Vessel.advance(
       (@next_step < refused or @next_step == 0.0) and identical(@state, vessel.state)
     }
 
-    if @obstacle(settings) is some(obstacle) { fail Stuck { seconds: start + elapsed, obstacle } }
+    if @obstacle(settings) is some(found) {
+      // A cycle that's idling can stall the solver too.
+      feed = flow.per_liter(@liters, share: 1.0 / length)
+      idle = cycle.idle_reactions(kinetics, @state.concentrations, ramp.kelvin_after(elapsed), feed)
+      obstacle: Obstacle = if idle.is_empty() { found } else { :idle_cycle }
+      fail Stuck { seconds: start + elapsed, obstacle }
+    }
 
     remaining = length - elapsed
     step = min(@next_step, remaining)

@@ -1,5 +1,7 @@
 // The volume that a vessel starts with, and what's added to it while the batch runs.
 
+import ./schedule { Schedule }
+
 // Some material. `moles` is by the position of each species in the network.
 pub data Portion { liters: F64 = 0.0, moles: Map<Size, F64> = Map() }
 
@@ -31,51 +33,82 @@ pub fn Addition.share_by(self, seconds: F64) -> F64 {
   (seconds - @start) / (@end - @start)
 }
 
-// At the time of a charge, this is the volume after it.
-pub fn Dosing.liters_at(self, seconds: F64) -> F64 {
-  @start_liters + @additions.sum(addition => addition.whole.liters * addition.share_by(seconds))
-}
-
 pub spec fn no_change_between(additions: [Addition], from: F64, to: F64) -> Bool {
   every addition in additions {
     not (from < addition.start < to) and not (from < addition.end < to)
   }
 }
 
-// Returns the next time that an addition starts or ends, or infinity if there is none.
-pub fn Dosing.next_change(self, seconds: F64) -> F64 {
-  claim if seconds < F64.infinity() { seconds < result }
-  claim no_change_between(@additions, seconds, result)
+// What happens from one change until the next. `liters` is the volume just after the charge.
+data Stretch { charge: Portion = Portion {}, liters: F64 = 0.0, flow: Portion = Portion {} }
 
-  var next = F64.infinity()
-  for addition in @additions {
-    if seconds < addition.start < next { next = addition.start }
-    if seconds < addition.end < next { next = addition.end }
+// A dosing in order of time, so that a long log needn't be searched line by line. There's a change
+// at time 0 and wherever an addition starts or ends, and each has a stretch.
+pub type Timeline { pub readonly changes: Schedule, stretches: List<Stretch> }
+
+pub fn Timeline.new(dosing: Dosing) -> Timeline {
+  claim every addition in dosing.additions {
+    result.changes.times.has(addition.start) and result.changes.times.has(addition.end)
   }
 
-  next
-}
-
-// Returns all that goes in at once, at just this time.
-pub fn Dosing.charge_at(self, seconds: F64) -> Portion {
-  var charge = Portion {}
-  for addition in @additions {
-    if addition.start == seconds and addition.end == seconds { charge.add(addition.whole, 1.0) }
-  }
-
-  charge
-}
-
-// Returns all that flows in between two times, which have no change between them.
-//
-// The difference of two values of `share_by` would lose its digits when the times are close.
-pub fn Dosing.flow_between(self, from: F64, to: F64) -> Portion {
-  var flow = Portion {}
-  for addition in @additions {
-    if addition.start <= from < addition.end {
-      flow.add(addition.whole, (to - from) / (addition.end - addition.start))
+  additions = dosing.additions
+  changes =
+    Schedule(additions.map(added => added.start) + additions.map(added => added.end) + [0.0])
+  times = changes.times
+  var stretches = List.filled(times.size, Stretch {}), finishing = List.filled(times.size, 0.0)
+  for addition in additions {
+    first = changes.count_by(addition.start) - 1
+    last = changes.count_by(addition.end) - 1
+    finishing[last] += addition.whole.liters
+    if first == last { stretches[first].charge.add(addition.whole, 1.0) }
+    for at in first..last {
+      // The difference of two values of `share_by` would lose its digits when the times are close.
+      share = (times[at + 1] - times[at]) / (addition.end - addition.start)
+      stretches[at].flow.add(addition.whole, share)
+      stretches[at].liters += addition.whole.liters * addition.share_by(times[at])
     }
   }
 
+  // A finished addition counts as a whole, so that its shares' rounding doesn't build up.
+  var finished = 0.0
+  for at, liters in finishing {
+    finished += liters
+    stretches[at].liters = dosing.start_liters + (finished + stretches[at].liters)
+  }
+
+  Timeline { changes, stretches }
+}
+
+// Returns the next time that an addition starts or ends, or infinity if there is none.
+pub fn Timeline.next_change(self, seconds: F64) -> F64 {
+  claim if seconds < F64.infinity() { seconds < result }
+  claim every time in @changes.times { not (seconds < time < result) }
+
+  @changes.times.get(@changes.count_by(seconds)) else F64.infinity()
+}
+
+// Returns the time of the latest change that isn't after this time.
+pub fn Timeline.last_change(self, seconds: F64) -> F64 {
+  @changes.times[@changes.count_by(seconds) - 1]
+}
+
+fn Timeline.stretch_at(self, seconds: F64) -> read Stretch {
+  @stretches[@changes.count_by(seconds) - 1]
+}
+
+// Returns all that goes in at once, at just this time.
+pub fn Timeline.charge_at(self, seconds: F64) -> Portion {
+  if @last_change(seconds) == seconds { @stretch_at(seconds).charge } else { Portion {} }
+}
+
+// Returns all that flows in between two times, which have no change between them.
+pub fn Timeline.flow_between(self, from: F64, to: F64) -> Portion {
+  var flow = Portion {}
+  flow.add(@stretch_at(from).flow, (to - from) / (@next_change(from) - @last_change(from)))
   flow
+}
+
+// At the time of a charge, this is the volume after it.
+pub fn Timeline.liters_at(self, seconds: F64) -> F64 {
+  @stretch_at(seconds).liters + @flow_between(@last_change(seconds), seconds).liters
 }

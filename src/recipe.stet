@@ -86,8 +86,10 @@ type Draft {
   initial: List<F64> = [],
   positions: Map<Text, Size> = Map(),
   network: Network = Network([]),
+  reaction_names: Set<Text> = Set(),
   liters: F64? = none,
   additions: List<Addition> = [],
+  addition_names: Set<Text> = Set(),
   program: Program? = none,
   sample_times: List<F64> = [],
   product: Size? = none,
@@ -128,7 +130,7 @@ fn Draft.add_addition(edit self, words: [Str]) {
     fail mistake("an addition needs a 'volume' line, such as 'volume 2 L'")
   }
 
-  if @additions.any(other => other.name == added.name) {
+  if not @addition_names.add(added.name) {
     fail mistake("there's already an addition named '{added.name}'")
   }
 
@@ -137,7 +139,7 @@ fn Draft.add_addition(edit self, words: [Str]) {
 
 fn Draft.add_reaction(edit self, words: [Str]) {
   reaction = equation.parse(words.join(" "), @positions)
-  if @network.reactions.any(other => other.name == reaction.name) {
+  if not @reaction_names.add(reaction.name) {
     fail mistake("there's already a reaction named '{reaction.name}'")
   }
 

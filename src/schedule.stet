@@ -1,4 +1,4 @@
-// The times at which a batch is sampled, in seconds from its start.
+// The times at which a batch is sampled or its dosing changes, in seconds from its start.
 
 pub type Schedule { pub readonly times: List<F64> }
   claim every time in @times { time >= 0.0 }
@@ -13,4 +13,9 @@ pub fn Schedule.new(asked: [F64]) -> Schedule {
   var times = asked.sorted_by(time => time)
   times.dedup()
   Schedule { times }
+}
+
+// Returns how many of the times are no later than this one.
+pub fn Schedule.count_by(self, seconds: F64) -> Size {
+  @times.partition_point(time => time <= seconds)
 }

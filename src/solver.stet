@@ -1,7 +1,7 @@
 // Runs a batch: chooses each step's size, retries the steps that won't do, and takes the samples.
 
 import ./cycle
-import ./dosing { Dosing, Portion, no_change_between }
+import ./dosing { Dosing, Portion, Timeline, no_change_between }
 import ./kinetics { Kinetics }
 import ./network { Network }
 import ./rosenbrock { State, Tolerance, Trial }
@@ -82,13 +82,14 @@ pub fn run(batch: Batch, settings: Settings = Settings {}) -> Run {
   }
 
   kinetics = Kinetics(batch.network)
+  timeline = Timeline(batch.dosing)
   extents = List.filled(batch.network.reactions.size, 0.0)
   var vessel = Vessel {
     state: State { concentrations: batch.initial, extents },
     liters: batch.dosing.start_liters,
   }
 
-  vessel.charge(batch.dosing)
+  vessel.charge(timeline)
 
   var samples = List<Sample>()
   for seconds in batch.schedule.times {
@@ -100,11 +101,11 @@ pub fn run(batch: Batch, settings: Settings = Settings {}) -> Run {
       invariant last Vessel.charge(charged, _) returned _ and charged.seconds == vessel.seconds
 
       (ramp, corner) = batch.program.ramp_from(vessel.seconds)
-      change = batch.dosing.next_change(vessel.seconds)
+      change = timeline.next_change(vessel.seconds)
       end = min(seconds, min(corner, change))
-      flow = batch.dosing.flow_between(vessel.seconds, end)
+      flow = timeline.flow_between(vessel.seconds, end)
       vessel.advance(kinetics, ramp, flow, end, settings)
-      vessel.charge(batch.dosing)
+      vessel.charge(timeline)
 
       // What's added may set off reactions that are far faster than any so far.
       if end == change { vessel.next_step = first_step }
@@ -143,8 +144,8 @@ fn Vessel.sample(self, program: Program) -> Sample {
 
 // Mixes in whatever is added at once at the vessel's time. The volume is worked out afresh, so that
 // rounding doesn't build up in it.
-fn Vessel.charge(edit self, dosing: Dosing) {
-  @mix(dosing.charge_at(@seconds), dosing.liters_at(@seconds))
+fn Vessel.charge(edit self, timeline: Timeline) {
+  @mix(timeline.charge_at(@seconds), timeline.liters_at(@seconds))
 }
 
 // `liters` is the volume afterward.

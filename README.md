@@ -75,6 +75,8 @@ These lines can go anywhere in a recipe. examples/fed.txt is a whole fed batch.
 - Volumes add up, mixing is instant, and rates follow the concentrations as they're diluted. Additions don't change the temperature.
 - Additions may overlap or coincide, and may be listed in any order. They make no samples, and the last sample ends the batch even during or before one.
 
+A pump's log can be given with a line for each second, and a day of that takes about a second. Each line takes at least one step. If the rate varies and the reagent reacts within seconds, each takes dozens, so raise `--max-steps`. Thousands of flows that all run at once are slower.
+
 With a `volume` line, the results change:
 - The best stop has the most moles of product, since dilution loses none. That goes for ties and for "Too close to call" too. The limit is still judged on each sample's concentrations.
 - The table of concentrations gains `V/L`. The material through each reaction and the product in the advice are in mol, and show as `trace` when, divided by the sample's volume, they would.
@@ -121,6 +123,7 @@ Only tested:
 - That a cycle of order 0 gives no results when it runs on next to nothing, and otherwise matches its formula, on drawn cycles.
 - That the advice names a better sample that's too close to the limit to call, and each addition that's unfinished at the stop.
 - That atoms are conserved, and that concentrations agree with what passed through the reactions, on random stiff networks.
+- That a day's pump log matches a separate solver, in steps and time that go as its lines.
 - That the moles of each species are what the vessel began with, plus what was added, plus what its reactions made, less what they used. This is tested on drawn fed batches, whose flows and samples are as close as times can be, with and without orders.
 
 Checked at run time: that the reader passes on no negative time or starting amount, no addition that ends before it starts, and only species that exist. A failed check would stop the program. It isn't proved never to panic.

@@ -416,6 +416,24 @@ test "a late charge into an empty vessel makes what it would have made at the st
   expect_same_end(recipe_text(delayed, [2e5], edit rng), recipe_text(at_once, [1e5], edit rng))
 }
 
+// The solver doesn't start again from its first step there.
+test "a charge or a flow in the midst of a long log makes what it would have made alone" {
+  set_time_limit(120s)
+  var rng = random.new(each(0..30))
+  flash = draw_flash_batch(edit rng)
+  to = each(1e5, 1e5 + 50.0)
+  alone = PlainBatch {
+    ..flash,
+    initial: List.filled(species_count, 0.0),
+    liters: 1.0,
+    additions: [PlainAddition { liters: 0.0, moles: flash.initial, from: 1e5, to }],
+  }
+
+  text = recipe_text(alone, [1.1e5], edit rng)
+  log = List.filled_by(1100, line => "add idle{line}: 0 L at {100 * line} s\n").join("")
+  expect_same_end(text + log, text)
+}
+
 // A catalyst goes round a cycle of order 0 as c0, c1 and so on, and turns S into P. The first
 // reaction is the slowest, so S falls at `k` times its concentration for as long as the cycle runs.
 data DrawnCycle { text: Text, k: F64 }

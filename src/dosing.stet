@@ -88,7 +88,7 @@ pub fn Timeline.next_change(self, seconds: F64) -> F64 {
 }
 
 // Returns the time of the latest change that isn't after this time.
-pub fn Timeline.last_change(self, seconds: F64) -> F64 {
+fn Timeline.last_change(self, seconds: F64) -> F64 {
   @changes.times[@changes.count_by(seconds) - 1]
 }
 

@@ -108,7 +108,9 @@ pub fn run(batch: Batch, settings: Settings = Settings {}) -> Run {
       vessel.charge(timeline)
 
       // What's added may set off reactions that are far faster than any so far.
-      if end == change { vessel.next_step = first_step }
+      if end == change and not is_in_log(timeline, change, batch.schedule) {
+        vessel.next_step = first_step
+      }
     }
 
     samples.push(vessel.sample(batch.program))
@@ -120,6 +122,18 @@ pub fn run(batch: Batch, settings: Settings = Settings {}) -> Run {
   }
 
   Run { samples, effort: vessel.effort }
+}
+
+// Starting again from the first step costs over 20 steps, which is too many for each line of a long
+// log. So where there are more changes than this, it's left out for those that come soon after
+// another. The step is then already short, and is checked like any other.
+const most_restarts = 1000
+
+fn is_in_log(timeline: Timeline, change: F64, schedule: Schedule) -> Bool {
+  changes = timeline.changes
+  gap = change - changes.times[changes.count_by(change) - 2]
+  changes.times.size > most_restarts
+    and gap * F64(most_restarts) < schedule.times[schedule.times.size - 1]
 }
 
 type Vessel {

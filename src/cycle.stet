@@ -27,30 +27,33 @@ pub fn idle_reactions(
   kelvin: F64,
   feed: Portion,
 ) -> Set<Size> {
-  var starved = kinetics.cyclic.filter(
-    species => max(concentrations[species], feed.moles.get(species) else 0.0) < next_to_nothing
-  )
+  // This lists the reactions that need each starved species, and counts those that each one lacks.
+  var starved = Map<Size, List<Size>>(), lacking = List.filled(kinetics.changes.size, 0)
+  for need in kinetics.needs {
+    most = max(concentrations[need.species], feed.moles.get(need.species) else 0.0)
+    if kinetics.cyclic.has(need.species) and most < next_to_nothing {
+      starved.get_or_insert(need.species, []).push(need.reaction)
+      lacking[need.reaction] += 1
+    }
+  }
 
   if starved.is_empty() { return Set() }
   scarce = kinetics.scarce_in(concentrations, last_trace)
   rates = kinetics.rationed(scarce).net_rates(concentrations, kelvin)
-  loop {
-    var idle = Set<Size>()
-    for need in kinetics.needs {
-      if starved.has(need.species) { idle.add(need.reaction) }
-    }
+  reactions: List<Size> = List.filled_by(rates.size, reaction => reaction)
 
-    // A species that any other reaction supplies isn't starved, and may supply more in its turn.
-    count = starved.size
-    for reaction, rate in rates {
-      if idle.has(reaction) { continue }
-      for change in kinetics.changes[reaction] {
-        if change.moles * rate >= next_to_nothing { _ = starved.swap_remove(change.species) }
+  // A species that any other reaction supplies isn't starved, and may supply more in its turn.
+  var suppliers = reactions.filter(reaction => lacking[reaction] == 0)
+  while suppliers.pop() is some(supplier) {
+    for change in kinetics.changes[supplier] {
+      if change.moles * rates[supplier] < next_to_nothing { continue }
+      users = starved.swap_remove(change.species) else continue
+      for user in users {
+        lacking[user] -= 1
+        if lacking[user] == 0 { suppliers.push(user) }
       }
     }
-
-    if starved.size == count {
-      return idle.filter(reaction => rates[reaction] >= next_to_nothing)
-    }
   }
+
+  Set.of(reactions.filter(reaction => lacking[reaction] > 0 and rates[reaction] >= next_to_nothing))
 }

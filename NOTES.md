@@ -25,7 +25,6 @@ None.
 - Moles of product within a part in a billion are a tie, and the earliest wins. So a plateau stops at its start, even if it's diluted later.
 - A sample whose computed amounts are exactly at the limit meets it, as 0.1 + 0.2 meets 0.3, whatever floats would make of the sum. The limit is tested before amounts are rounded for printing, and only at that sample, so a batch may go over and come back.
 - If a limit a part in a billion higher would give a stop with more product, the advice names that sample as too close to call. It's still marked as over.
-- Near zero, a reactant of order 0 is only resolved to about 1e-13 of what makes and uses it, whatever `--atol` is. That's the rounding in those rates.
 - A concentration within 2e-308 mol/L of zero, where floats underflow, is zero. Nothing else is ever rounded up to zero. An `--atol` below that can make the solver give up.
 - Times are read to 14 digits, so closer ones are the same time, and a flow between them is refused. The report writes them to 10, or more if two samples would look alike.
 - `sample every … until` samples its end too, even when that isn't a multiple of the gap.

@@ -98,17 +98,18 @@ The exit code is 0 for a report, even one that finds no stop, 1 for a refused re
 
 The report gives no warning of these. To check a result, run it again with a much smaller `--rtol` and `--atol`.
 - **Amounts below `--atol`** can be wrong by many powers of ten, and so can whatever depends on them: a limit that low, a percentage of a trace of product, or an autocatalyst that grows from there. One that has all but died out may come back far too soon, whatever `--atol` is.
+- **A reactant of order 0 near zero** is only resolved to about 1e-13 of what makes and uses it, whatever `--atol` is. That's the rounding in those rates.
 - **Filling an empty cycle of order 0** some 1e18 times slower than the cycle turns can make the solver run out of steps.
 - **A sample very near the limit** can be judged wrongly, since amounts are only good to about `--rtol`, or less. One that's diluted to exactly the limit may be rounded over it, and be too close to call.
-- **Oscillations** that set in during a batch can start late, or be missed if they're very fast.
+- **Oscillations** that set in during a batch can start late, or be missed altogether, whether they're fast or slow. A smaller `--rtol` may not show one.
 - **In a loop of fast reversible reactions,** the net amount through each depends on the last digits of the rate constants. Rounding alone can move it by 1e-5 mol/L in a day, and rounded constants can drive huge amounts around the loop. The concentrations aren't sensitive to this.
 
 ## What's proved, and what isn't
 
-Apart from its comments, reading the recipe is only tested: its formulas, equations, orders, times, additions and limit. Nor is it proved that the curves are right, or that a run gets to its end. So the rules on the stop hold for the computed amounts, which can be wrong (see Limits of accuracy, and REVIEWS.md).
+Apart from its comments, reading the recipe is only tested: its formulas, equations, orders, times, additions and limit. Nor is it proved that the curves are right, or that a run gets to its end. So the rules on the stop hold for the computed amounts, which can be wrong (see Limits of accuracy).
 
 Proved, for every input:
-- **Comments.** All that's cut from a line as a comment runs from a `#` at its start, or after a space or a tab, to its end. So it's never part of a word. The check of a line's `#` fails only if the first one is anywhere else.
+- **Comments.** All that's cut from a line as a comment runs from a `#` at its start, or after a space or a tab, to its end. So it's never part of a word, and a line is faulted for its `#` only if the first one is anywhere else. That such a line is then refused is only tested.
 - **Balance.** A reaction passes the balance check if and only if each kind of atom and the charge balance exactly.
 - **Orders.** An order changes only how fast a reaction runs. Two parts of that are proved. A reactant's power is worked out as its order if it has one, and otherwise as the sum of its coefficients. The moles that a reaction uses and makes of each species are worked out from its equation alone. Putting those together into rates and amounts is only tested.
 - **Negative concentrations.** No sample has one. Every step and every addition is checked, and the solver never keeps a result that has one. It retries a refused step shorter, from the same concentrations, or else gives up. That a step doesn't hide a negative by rounding it up is only tested.

@@ -1,5 +1,7 @@
 # Reviews
 
+Bugs 1 to 4 below have since been dealt with, and the owner has settled the questions. A `#` in a word is now refused, and the others stay as README.md describes them.
+
 ## 2027-01-07, at 2cca5ac: two bugs, both with order 0
 
 Tried, on the built program:

@@ -56,7 +56,7 @@ When a measured rate law doesn't follow the equation, end a one-way reaction wit
 - A `<=>` reaction can't have orders, so write it as two one-way reactions.
 
 **A cycle of order 0** is a ring of reactions in which each uses, at order 0, what the one before it made. It keeps its full pace however little it holds, so once its catalyst has died, the result would hang on just when that counts as gone.
-- The cycle is *running on next to nothing* while each of its species is below 1e-20 mol/L, and nothing else makes or feeds one at 1e-20 mol/L a second.
+- The cycle is *running on next to nothing* while each of its species is below 1e-20 mol/L, and less than 1e-20 mol/L of it a second is fed, or comes from anything more plentiful.
 - If more than a millionth of all that passes through one of its reactions does so then, and more than 1e-12 mol/L, the run gives up. It prints no results, and exits with 3. It gives the same reason if the solver stalls then.
 - So a cycle that's still empty, is filling or holds a real amount is answered as usual. To follow a catalyst as it dies, give it order 1.
 

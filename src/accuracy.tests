@@ -472,8 +472,10 @@ test "a drawn cycle that's left with next to nothing gives no results, at any to
   var rng = random.new(each(0..4))
   cycle = draw_cycle(edit rng)
   decay = "reaction die: c0 -> dead; k {draw_power(edit rng, -1.0, 5.0)}"
+  exchange = "reaction off: c0 -> later; k 1e12\nreaction on: later -> c0; k 1e12"
   lines = each(
     "add cat: 0 L at 0 s; c0 1e-3 mol\n{decay}",
+    "add cat: 0 L at 0 s; c0 1e-3 mol\n{exchange}\n{decay}",
     "add cat: 0 L from 0 s to 1 h; c0 1e-3 mol\n{decay}",
     "add cat: 0 L at 0 s; early 1e-3 mol\nreaction wake: early -> c0; k 0.1\n{decay}",
     "add cat: 0 L at 0 s; c0 1e-3 mol\nadd more: 0 L at 90 min; c0 1e-3 mol\n{decay}",

@@ -4,7 +4,7 @@
 // just when a species counts as gone, which a recipe can't settle.
 
 import ./dosing { Portion }
-import ./kinetics { Kinetics, last_trace }
+import ./kinetics { Change, Kinetics, last_trace }
 
 // This is in mol/L for what a cycle holds, and in mol/(L s) for what it's supplied.
 pub const next_to_nothing = 1e-20
@@ -19,41 +19,67 @@ pub fn has_idled_too_much(idled: F64, extent: F64) -> Bool {
   idled > max(harmless_share * extent, harmless_extent)
 }
 
-// Returns the reactions that are running on a cycle's species which have next to nothing but each
-// other to draw on. `feed` is what flows into each liter in a second.
+// Returns the reactions that are running on a cycle's starved species. `feed` is what flows into
+// each liter in a second.
 pub fn idle_reactions(
   kinetics: Kinetics,
   concentrations: [F64],
   kelvin: F64,
   feed: Portion,
 ) -> Set<Size> {
-  // This lists the reactions that need each starved species, and counts those that each one lacks.
-  var starved = Map<Size, List<Size>>(), lacking = List.filled(kinetics.changes.size, 0)
+  var idle = Set<Size>()
+  if kinetics.cyclic.all(species => concentrations[species] >= next_to_nothing) { return idle }
+
+  scarce = kinetics.scarce_in(concentrations, last_trace)
+  rates = kinetics.rationed(scarce).net_rates(concentrations, kelvin)
+  is_starved = find_starved(kinetics, concentrations, rates, feed)
   for need in kinetics.needs {
-    most = max(concentrations[need.species], feed.moles.get(need.species) else 0.0)
-    if kinetics.cyclic.has(need.species) and most < next_to_nothing {
-      starved.get_or_insert(need.species, []).push(need.reaction)
-      lacking[need.reaction] += 1
+    is_running = rates[need.reaction] >= next_to_nothing
+    if is_running and is_starved[need.species] and kinetics.cyclic.has(need.species) {
+      idle.add(need.reaction)
     }
   }
 
-  if starved.is_empty() { return Set() }
-  scarce = kinetics.scarce_in(concentrations, last_trace)
-  rates = kinetics.rationed(scarce).net_rates(concentrations, kelvin)
-  reactions: List<Size> = List.filled_by(rates.size, reaction => reaction)
+  idle
+}
 
-  // A species that any other reaction supplies isn't starved, and may supply more in its turn.
-  var suppliers = reactions.filter(reaction => lacking[reaction] == 0)
+// A species is starved if there's next to nothing of it, and next to none is fed or made from
+// species that aren't starved. So traces that only turn into each other are all starved.
+fn find_starved(
+  kinetics: Kinetics,
+  concentrations: [F64],
+  rates: [F64],
+  feed: Portion,
+) -> List<Bool> {
+  var is_starved = List.filled_by(
+    concentrations.size,
+    species => max(concentrations[species], feed.moles.get(species) else 0.0) < next_to_nothing,
+  )
+
+  // `lacking` counts each reaction's starved reactants.
+  var users = List.filled(concentrations.size, List<Size>()), lacking = List.filled(rates.size, 0)
+  var suppliers = List<Size>()
+  for reaction, rate in rates {
+    for change in kinetics.changes[reaction] {
+      if is_starved[change.species] and change.moles * rate < 0.0 {
+        users[change.species].push(reaction)
+        lacking[reaction] += 1
+      }
+    }
+
+    if lacking[reaction] == 0 { suppliers.push(reaction) }
+  }
+
   while suppliers.pop() is some(supplier) {
-    for change in kinetics.changes[supplier] {
-      if change.moles * rates[supplier] < next_to_nothing { continue }
-      users = starved.swap_remove(change.species) else continue
-      for user in users {
+    for Change { species, moles } in kinetics.changes[supplier] {
+      if not (is_starved[species] and moles * rates[supplier] >= next_to_nothing) { continue }
+      is_starved[species] = false
+      for user in users[species] {
         lacking[user] -= 1
         if lacking[user] == 0 { suppliers.push(user) }
       }
     }
   }
 
-  Set.of(reactions.filter(reaction => lacking[reaction] > 0 and rates[reaction] >= next_to_nothing))
+  is_starved
 }

@@ -21,6 +21,23 @@ fn with_tool(scene: fn()) {
   scenarios.run(main, autostart: false, files: files, scene)
 }
 
+// Expects this whole report, and nothing on standard error. The count of steps is left out, since
+// it changes whenever the solver is tuned.
+fn expect_report(input: Str, stdout: Str, options: Str = "") {
+  with_tool(() => {
+    expect run_command("--no-steps {options} -", input: input)
+      == CommandResult { exit_code: 0, stdout }
+  })
+}
+
+// Expects this message, and no results.
+fn expect_refusal(input: Str, message: Str) {
+  with_tool(() => {
+    expect run_command("--no-steps -", input: input)
+      == CommandResult { exit_code: 1, stderr: "stiff-batch: {message}\n" }
+  })
+}
+
 test "the report has the curves, the extents and the stop" with scenarios {
   with_tool(() => {
     outcome = run_with("limit C <= 0.2 mol/L")
@@ -188,9 +205,7 @@ test "a recipe with no volume is reported in mol/L" with scenarios {
     The impurity is then 0.103432 mol/L, which meets X <= 20% of product.
 
     """
-  with_tool(() => {
-    expect run_command("--no-steps -", input: input) == CommandResult { exit_code: 0, stdout }
-  })
+  expect_report(input, stdout)
 }
 
 test "with a volume, the product and the material through each reaction are in mol" with scenarios {
@@ -257,9 +272,7 @@ test "charges dilute the batch, and the stop has the most moles" with scenarios 
     By then, 0% of seed has gone in.
 
     """
-  with_tool(() => {
-    expect run_command("--no-steps -", input: input) == CommandResult { exit_code: 0, stdout }
-  })
+  expect_report(input, stdout)
 }
 
 test "the first sample shows a charge at time 0" with scenarios {
@@ -331,9 +344,7 @@ test "a reagent is fed into an empty vessel" with scenarios {
     The impurity is then 0.2187 mol/L, which meets X <= 50% of product.
 
     """
-  with_tool(() => {
-    expect run_command("--no-steps -", input: input) == CommandResult { exit_code: 0, stdout }
-  })
+  expect_report(input, stdout)
 }
 
 test "a fast reaction keeps up with two overlapping flows, on a ramp" with scenarios {
@@ -372,9 +383,7 @@ test "a fast reaction keeps up with two overlapping flows, on a ramp" with scena
     By then, 22.2222% of rinse has gone in.
 
     """
-  with_tool(() => {
-    expect run_command("--no-steps -", input: input) == CommandResult { exit_code: 0, stdout }
-  })
+  expect_report(input, stdout)
 }
 
 test "a flow of a millisecond counts, and a charge after the last sample doesn't" with scenarios {
@@ -410,9 +419,7 @@ test "a flow of a millisecond counts, and a charge after the last sample doesn't
     That's the last sample, so a longer batch may give more.
 
     """
-  with_tool(() => {
-    expect run_command("--no-steps -", input: input) == CommandResult { exit_code: 0, stdout }
-  })
+  expect_report(input, stdout)
 }
 
 test "a bad addition is refused at its line" with scenarios {
@@ -459,9 +466,7 @@ test "peroxide decomposes at first order, and is used at twice the rate" with sc
     The impurity is then 1.36043 mol/L, which meets H2O <= 1.4 mol/L.
 
     """
-  with_tool(() => {
-    expect run_command("--no-steps -", input: input) == CommandResult { exit_code: 0, stdout }
-  })
+  expect_report(input, stdout)
 }
 
 test "a base of order 0 is used up without setting the pace, on a ramp" with scenarios {
@@ -499,9 +504,7 @@ test "a base of order 0 is used up without setting the pace, on a ramp" with sce
     The impurity is then 0.0352286 mol/L, which meets di <= 8% of product.
 
     """
-  with_tool(() => {
-    expect run_command("--no-steps -", input: input) == CommandResult { exit_code: 0, stdout }
-  })
+  expect_report(input, stdout)
 }
 
 test "an order covers a species that's named twice, and may be a catalyst's" with scenarios {
@@ -535,9 +538,7 @@ test "an order covers a species that's named twice, and may be a catalyst's" wit
     The impurity is then 0.0687044 mol/L, which meets Q <= 0.07 mol/L.
 
     """
-  with_tool(() => {
-    expect run_command("--no-steps -", input: input) == CommandResult { exit_code: 0, stdout }
-  })
+  expect_report(input, stdout)
 }
 
 test "orders work with additions" with scenarios {
@@ -576,9 +577,7 @@ test "orders work with additions" with scenarios {
     By then, 0% of rinse has gone in.
 
     """
-  with_tool(() => {
-    expect run_command("--no-steps -", input: input) == CommandResult { exit_code: 0, stdout }
-  })
+  expect_report(input, stdout)
 }
 
 test "a bad order is refused at its line" with scenarios {
@@ -602,10 +601,7 @@ test "a bad order is refused at its line" with scenarios {
     product P
     limit A <= 0.5 mol/L
     """
-  with_tool(() => {
-    expect run_command("--no-steps -", input: input)
-      == CommandResult { exit_code: 1, stderr: "stiff-batch: line 5: {message}\n" }
-  })
+  expect_refusal(input, "line 5: {message}")
 }
 
 // A = exp(-t / 1000 s) until the base is gone, at 511 s. After the charge it goes on from 0.6.
@@ -651,12 +647,10 @@ test "a # for a triple bond is refused, and isn't taken for a comment" with scen
     product ArOMe
     limit ArBr <= 0.05 mol/L
     """
-  with_tool(() => {
-    expect run_command("--no-steps -", input: input) == CommandResult {
-      exit_code: 1,
-      stderr: "stiff-batch: line 3: '#' can't be part of a word, and a comment needs a space before it\n",
-    }
-  })
+  expect_refusal(
+    input,
+    "line 3: '#' can't be part of a word, and a comment needs a space before it",
+  )
 }
 
 test "a comment may hold anything" with scenarios {
@@ -689,9 +683,7 @@ test "a comment may hold anything" with scenarios {
     That's the last sample, so a longer batch may give more.
 
     """
-  with_tool(() => {
-    expect run_command("--no-steps -", input: input) == CommandResult { exit_code: 0, stdout }
-  })
+  expect_report(input, stdout)
 }
 
 test "a base of order 0 runs out in a fast equilibrium" with scenarios {
@@ -748,9 +740,7 @@ test "a base of order 0 runs out in a fast equilibrium" with scenarios {
     The impurity is then 0.00737429 mol/L, which meets di + BnOH <= 6% of product.
 
     """
-  with_tool(() => {
-    expect run_command("--no-steps -", input: input) == CommandResult { exit_code: 0, stdout }
-  })
+  expect_report(input, stdout)
 }
 
 test "a fed reactant of order 0 builds up, at the tolerances for checking a result" with scenarios {
@@ -782,10 +772,7 @@ test "a fed reactant of order 0 builds up, at the tolerances for checking a resu
     By then, 50% of dose has gone in.
 
     """
-  with_tool(() => {
-    expect run_command("--no-steps --rtol 1e-10 --atol 1e-40 -", input: input)
-      == CommandResult { exit_code: 0, stdout }
-  })
+  expect_report(input, stdout, options: "--rtol 1e-10 --atol 1e-40")
 }
 
 test "a reactant of order 0 builds up between fast reactions, on a ramp" with scenarios {
@@ -819,9 +806,7 @@ test "a reactant of order 0 builds up between fast reactions, on a ramp" with sc
     That's the last sample, so a longer batch may give more.
 
     """
-  with_tool(() => {
-    expect run_command("--no-steps -", input: input) == CommandResult { exit_code: 0, stdout }
-  })
+  expect_report(input, stdout)
 }
 
 test "a catalyst that dies in a cycle of order 0 gives no results" with scenarios {
@@ -880,7 +865,5 @@ test "an empty cycle of order 0 waits for its catalyst" with scenarios {
     That's the last sample, so a longer batch may give more.
 
     """
-  with_tool(() => {
-    expect run_command("--no-steps -", input: input) == CommandResult { exit_code: 0, stdout }
-  })
+  expect_report(input, stdout)
 }

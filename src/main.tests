@@ -1,7 +1,7 @@
 // Runs the command, for its report, its options and its exit codes. main_additions.tests and
 // main_orders.tests go on from here.
 
-import server/scenarios { CommandResult, run_command }
+import server/scenarios { CommandResult, run_command, write_file }
 
 // A = exp(-2t), B = 2 (exp(-t) - exp(-2t)) and C = (1 - exp(-t))^2.
 const series = """
@@ -101,6 +101,50 @@ test "a recipe with no volume is reported in mol/L" with scenarios {
   expect_report(input, stdout)
 }
 
+test "a recipe is read from a file, and a long batch is reported in hours" with scenarios {
+  input = """
+    species A C4H8 1 mol/L
+    species H+ H^+ 0.01 mol/L
+    species AH+ C4H9^+
+    species P (C4H8)2
+    species tar (C4H8)3
+    reaction protonate: A + H+ <=> AH+; k 1e9; reverse k 1e10
+    reaction dimerize: AH+ + A -> P + H+; k 0.024 at 298.15 K Ea 12 kcal/mol
+    reaction degrade: 3 P -> 2 tar; A 1.3e7 Ea 80 kJ/mol
+    temperature 25 C at 0 h
+    temperature 25 C at 8 h
+    temperature 50 C at 8 h
+    sample every 4 h until 18 h
+    product P
+    limit tar + A <= 80% of product
+    """
+  stdout = """
+    Concentrations (mol/L)
+    time/h   T/C          A          H+          AH+         P          tar  limit
+         0  25.0          1        0.01            0         0            0  over
+         4  25.0   0.609009  0.00942595  0.000574049  0.195195  8.78715e-06  over
+         8  50.0   0.434984  0.00958315  0.000416852  0.282206  6.25599e-05  over
+        12  50.0   0.181151  0.00982207  0.000177928  0.406033   0.00220163  ok
+        16  50.0   0.113861  0.00988742  0.000112579  0.434723   0.00552683  ok
+        18  50.0  0.0959696  0.00990494  9.50573e-05  0.440911   0.00737131  ok <- stop
+
+    Material through each reaction (mol/L)
+    reaction            by 18 h
+    protonate (net)    0.452063
+    dimerize           0.451968
+    degrade          0.00368566
+
+    Best stop: 18 h, with 0.440911 mol/L of P.
+    The impurity is then 0.103341 mol/L, which meets tar + A <= 80% of product.
+    That's the last sample, so a longer batch may give more.
+
+    """
+  with_tool(() => {
+    write_file("batch.txt", input)
+    expect run_command("--no-steps batch.txt") == CommandResult { exit_code: 0, stdout }
+  })
+}
+
 test "the advice follows the limit" with scenarios {
   with_tool(() => {
     expect run_with("limit C <= 9 mol/L").stdout.contains("Best stop: 0.75 s,")
@@ -114,6 +158,69 @@ test "the advice follows the limit" with scenarios {
       "No sampled time meets the impurity limit, A + C <= 0.5 mol/L.\n"
     )
   })
+}
+
+test "the stop is the start if every later sample is over the limit" with scenarios {
+  input = """
+    species A C4H8 1 mol/L
+    species P C4H8
+    species X C4H8
+    reaction make: A -> P; k 2e-3
+    reaction spoil: A -> X; k 1e-3
+    temperature 25 C at 0 s
+    sample every 10 min until 20 min
+    product P
+    limit X <= 10% of product
+    """
+  stdout = """
+    Concentrations (mol/L)
+    time/min   T/C          A         P         X  limit
+           0  25.0          1         0         0  ok <- stop
+          10  25.0   0.165299  0.556467  0.278234  over
+          20  25.0  0.0273237  0.648451  0.324225  over
+
+    Material through each reaction (mol/L)
+    reaction  by 0 min  by 20 min
+    make             0   0.648451
+    spoil            0   0.324225
+
+    Best stop: 0 min, with 0 mol/L of P.
+    The impurity is then 0 mol/L, which meets X <= 10% of product.
+    That's the start: no later sample within the limit has more product.
+
+    """
+  expect_report(input, stdout)
+}
+
+test "a sample that's barely over the limit is too close to call, and isn't the stop"
+    with scenarios {
+  input = """
+    species A C4H8 1 mol/L
+    species P C4H8
+    species X N2 0.10000000005 mol/L
+    reaction make: A -> P; k 1e-3
+    temperature 25 C at 0 s
+    sample every 5 min until 10 min
+    product P
+    limit X <= 0.1 mol/L
+    """
+  stdout = """
+    Concentrations (mol/L)
+    time/s   T/C         A         P    X  limit
+         0  25.0         1         0  0.1  over
+       300  25.0  0.740818  0.259182  0.1  over
+       600  25.0  0.548812  0.451188  0.1  over
+
+    Material through each reaction (mol/L)
+    reaction  by 600 s
+    make      0.451188
+
+    No sampled time meets the impurity limit, X <= 0.1 mol/L.
+    Too close to call: 600 s, with 0.451188 mol/L of P.
+    It's over the limit by a part in a billion or less, which may be only rounding.
+
+    """
+  expect_report(input, stdout)
 }
 
 test "a reversible reaction shows its net amount, and what's under --atol is a trace"
@@ -156,6 +263,36 @@ test "--csv has a row for each sample, and keeps the advice apart" with scenario
     expect rows[3].starts_with("0.5,298.15,0.3678794") and rows[3].ends_with(",true,true")
     expect rows[4].ends_with(",false,false")
     expect outcome.stderr.starts_with("Best stop: 0.5 s,") and outcome.stderr.ends_with("mol/L.\n")
+  })
+}
+
+test "--csv follows a ramp, and quotes a name that has a comma" with scenarios {
+  input = """
+    species A C4H8 1 mol/L
+    species P C4H8 0.25 mol/L
+    species 1,4-dioxane C4H8O2 9 mol/L
+    reaction make: A -> P; k 0
+    temperature 300 K at 0 s
+    temperature 320 K at 1 min
+    sample every 30 s until 1 min
+    product P
+    limit A <= 1 mol/L
+    """
+  stdout = """
+    time_s,temperature_K,c:A,c:P,"c:1,4-dioxane",through:make,within_limit,best_stop
+    0,300,1,0.25,9,0,true,true
+    30,310,1,0.25,9,0,true,false
+    60,320,1,0.25,9,0,true,false
+
+    """
+  stderr = """
+    Best stop: 0 s, with 0.25 mol/L of P.
+    The impurity is then 1 mol/L, which meets A <= 1 mol/L.
+    That's the start: no later sample within the limit has more product.
+
+    """
+  with_tool(() => {
+    expect run_command("--csv -", input: input) == CommandResult { exit_code: 0, stdout, stderr }
   })
 }
 
@@ -249,6 +386,24 @@ test "a refused recipe prints no results" with scenarios {
   })
 }
 
+test "a reaction whose atoms balance is refused if its charges don't" with scenarios {
+  input = """
+    species Fe2 [Fe(CN)6]^4- 0.1 mol/L
+    species Fe3 [Fe(CN)6]^3-
+    species Br2 Br2 0.1 mol/L
+    species Br- Br^-
+    reaction oxidize: Fe2 + Br2 -> Fe3 + 2 Br-; k 1
+    temperature 25 C at 0 s
+    sample at 1 min
+    product Fe3
+    limit Br2 <= 1 mol/L
+    """
+  expect_refusal(
+    input,
+    "line 5: 'oxidize' doesn't balance: the charge is -4 on the left and -5 on the right",
+  )
+}
+
 test "a bad command line exits with 2, and a solver that gives up with 3" with scenarios {
   with_tool(() => {
     for arguments in ["", "missing", "- --rtol 0", "- --atol 0", "- --max-steps 0"] {
@@ -260,5 +415,22 @@ test "a bad command line exits with 2, and a solver that gives up with 3" with s
 
     overflow = run_with("limit C <= 1 mol/L\nreaction r: A -> B; k 1 at 1 K Ea 900 kJ/mol")
     expect overflow.exit_code == 3 and overflow.stderr.contains("too large to compute")
+  })
+}
+
+test "a run that's out of steps prints no results" with scenarios {
+  input = """
+    species A C4H8 1 mol/L
+    species P C4H8
+    reaction make: A -> P; k 1e-3
+    temperature 25 C at 0 s
+    sample at 1 h
+    product P
+    limit A <= 1 mol/L
+    """
+  with_tool(() => {
+    outcome = run_command("--max-steps 10 -", input: input)
+    expect outcome.exit_code == 3 and outcome.stdout == ""
+    expect outcome.stderr.contains("it ran out of steps")
   })
 }

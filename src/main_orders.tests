@@ -199,6 +199,74 @@ test "a reaction waits for more of a base of order 0, but not for a catalyst" wi
   })
 }
 
+test "a batch that's exactly at the limit stops when its reactant of order 0 is gone"
+    with scenarios {
+  input = """
+    species A C4H8 1 mol/L
+    species P C4H8
+    species X N2 0.1 mol/L
+    species Y O2 0.2 mol/L
+    reaction make: A -> P; k 1e-3; order A 0
+    temperature 25 C at 0 s
+    sample every 10 min until 40 min
+    product P
+    limit X + Y <= 0.3 mol/L
+    """
+  stdout = """
+    Concentrations (mol/L)
+    time/min   T/C    A    P    X    Y  limit
+           0  25.0    1    0  0.1  0.2  ok
+          10  25.0  0.4  0.6  0.1  0.2  ok
+          20  25.0    0    1  0.1  0.2  ok <- stop
+          30  25.0    0    1  0.1  0.2  ok
+          40  25.0    0    1  0.1  0.2  ok
+
+    Material through each reaction (mol/L)
+    reaction  by 20 min  by 40 min
+    make              1          1
+
+    Best stop: 20 min, with 1 mol/L of P.
+    The impurity is then 0.3 mol/L, which meets X + Y <= 0.3 mol/L.
+
+    """
+  expect_report(input, stdout)
+}
+
+test "two reactions of order 0 share a feed that's too slow for both" with scenarios {
+  input = """
+    species B C4H8
+    species P C4H8
+    species X C4H8
+    reaction make: B -> P; k 3e-3; order B 0
+    reaction spoil: B -> X; k 1e-3; order B 0
+    volume 1 L
+    add dose: 1 L from 0 min to 60 min; B 3.6 mol/L
+    temperature 25 C at 0 s
+    sample every 15 min until 45 min
+    product P
+    limit X <= 0.35 mol/L
+    """
+  stdout = """
+    Concentrations (mol/L)
+    time/min   T/C   V/L      B        P         X  limit
+           0  25.0     1      0        0         0  ok
+          15  25.0  1.25  trace     0.54      0.18  ok
+          30  25.0   1.5  trace      0.9       0.3  ok <- stop
+          45  25.0  1.75  trace  1.15714  0.385714  over
+
+    Material through each reaction (mol)
+    reaction  by 30 min  by 45 min
+    make           1.35      2.025
+    spoil          0.45      0.675
+
+    Best stop: 30 min, with 1.35 mol of P.
+    The impurity is then 0.3 mol/L, which meets X <= 0.35 mol/L.
+    By then, 50% of dose has gone in.
+
+    """
+  expect_report(input, stdout)
+}
+
 test "a base of order 0 runs out in a fast equilibrium" with scenarios {
   input = """
     species aniline C6H5NH2 1 mol/L

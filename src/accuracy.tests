@@ -1,6 +1,7 @@
 // Checks the curves of drawn recipes, against the plain model and against each other.
 
 import random
+import ./helpers { draw_power, expect_all_near }
 import ./plain_model { PlainAddition, PlainBatch, PlainReaction, Rate, species_count }
 import ./recipe
 import ./rosenbrock { Tolerance }
@@ -14,7 +15,7 @@ const times = [0.0, 1e-4, 0.02, 1.0, 10.0, 25.0, 40.0, 60.0]
 // Rate constants run from 1e-3 to 1e5.
 fn draw_rate(edit rng: random.Rng) -> Rate {
   Rate {
-    value: 10.0.pow(8.0 * rng.float() - 3.0),
+    value: draw_power(edit rng, -3.0, 5.0),
     kilojoules: if rng.chance(0.25) { 0.0 } else { F64(rng.between(-10, 70)) },
   }
 }
@@ -47,7 +48,7 @@ fn draw_addition(edit rng: random.Rng, moments: [F64]) -> PlainAddition {
   first = moments[rng.below(moments.size)]
   second = if rng.chance(0.3) { first } else { moments[rng.below(moments.size)] }
   PlainAddition {
-    liters: if rng.chance(0.25) { 0.0 } else { 10.0.pow(3.0 * rng.float() - 2.0) },
+    liters: if rng.chance(0.25) { 0.0 } else { draw_power(edit rng, -2.0, 1.0) },
     moles: List.filled_by(species_count, _ => if rng.chance(0.7) { 0.0 } else { rng.float() }),
     from: min(first, second),
     to: max(first, second),
@@ -124,9 +125,7 @@ fn expect_agreement(batch: PlainBatch, edit rng: random.Rng) {
     sample = samples.first_where(taken => taken.seconds == times[at]) else continue
     expect sample.kelvin.is_near(batch.heating_from(times[at]).0, 1e-10)
     moles_through = sample.extents.map(extent => extent * sample.liters)
-    for place, found in sample.concentrations + moles_through + [sample.liters] {
-      expect (found - wanted[place]).abs() <= 1e-6 * wanted[place].abs() + 1e-11
-    }
+    expect_all_near(sample.concentrations + moles_through + [sample.liters], wanted)
   }
 }
 
@@ -144,13 +143,21 @@ test "drawn fed batches give the plain model's concentrations, extents and volum
   expect_agreement(batch, edit rng)
 }
 
-// Only a species that the reaction doesn't use up gets order 0, so none can run out.
-fn with_orders(take batch: PlainBatch, edit rng: random.Rng) -> PlainBatch {
+// With `lasting` orders, only a species that the reaction doesn't use up gets order 0, so none can
+// run out.
+type Orders = lasting | zero
+
+// Gives orders to some reactants of the one-way reactions.
+fn with_orders(take batch: PlainBatch, orders: Orders, edit rng: random.Rng) -> PlainBatch {
   for edit reaction in batch.reactions {
     if reaction.backward is not none { continue }
     for species in reaction.left {
+      if not rng.chance(0.6) { continue }
       least = if reaction.makes(species) < 0 { 1 } else { 0 }
-      if rng.chance(0.6) { reaction.orders[species] = rng.between(least, 3) }
+      reaction.orders[species] = match orders {
+        :lasting => rng.between(least, 3)
+        :zero => 0
+      }
     }
   }
 
@@ -161,24 +168,13 @@ test "drawn batches with orders, fed or not, give the plain model's results" {
   set_time_limit(120s)
   var rng = random.new(each(0..60))
   batch = if rng.chance(0.5) { draw_batch(edit rng) } else { draw_fed_batch(edit rng, times) }
-  expect_agreement(with_orders(batch, edit rng), edit rng)
-}
-
-fn with_zero_orders(take batch: PlainBatch, edit rng: random.Rng) -> PlainBatch {
-  for edit reaction in batch.reactions {
-    if reaction.backward is not none { continue }
-    for species in reaction.left {
-      if rng.chance(0.6) { reaction.orders[species] = 0 }
-    }
-  }
-
-  batch
+  expect_agreement(with_orders(batch, :lasting, edit rng), edit rng)
 }
 
 const slow_times = [0.0, 10.0, 25.0, 40.0, 60.0]
 
 fn draw_slow_batch(edit rng: random.Rng) -> PlainBatch {
-  var batch = with_zero_orders(draw_fed_batch(edit rng, slow_times), edit rng)
+  var batch = with_orders(draw_fed_batch(edit rng, slow_times), :zero, edit rng)
   batch.points = [(0.0, 290.0), (25.0, 305.0), (25.0, 285.0)]
   for edit reaction in batch.reactions {
     reaction.forward.value = 0.05 * rng.float()
@@ -221,14 +217,8 @@ test "checking a drawn batch whose reactants run out or build up confirms its re
   checked = samples_at(text, checking)
   for at, sample in samples_at(text, Tolerance {}) {
     wanted = checked[at].concentrations + checked[at].extents
-    for place, found in sample.concentrations + sample.extents {
-      expect (found - wanted[place]).abs() <= 1e-6 * wanted[place].abs() + 1e-11
-    }
+    expect_all_near(sample.concentrations + sample.extents, wanted)
   }
-}
-
-fn draw_power(edit rng: random.Rng, least: F64, most: F64) -> F64 {
-  10.0.pow(least + (most - least) * rng.float())
 }
 
 test "a base of order 0 runs out in a drawn fast equilibrium, which then stays where it is" {
@@ -330,15 +320,15 @@ test "the books add up at every sample, however brief the additions and loose th
 test "the books add up whatever the orders are, even as fast reactions run out of reactants" {
   set_time_limit(120s)
   var rng = random.new(each(0..200))
-  ordered = with_orders(draw_fed_batch(edit rng, close_times), edit rng)
-  batch = with_zero_orders(ordered, edit rng)
+  ordered = with_orders(draw_fed_batch(edit rng, close_times), :lasting, edit rng)
+  batch = with_orders(ordered, :zero, edit rng)
   expect_books_add_up(batch, edit rng)
 }
 
 // Rate constants run from 1e3 to 1e10 at `kelvin`.
 fn draw_fast_rate(edit rng: random.Rng, kelvin: F64, kilojoules: F64) -> Rate {
   shape = Rate { value: 1.0, kilojoules }
-  Rate { ..shape, value: 10.0.pow(7.0 * rng.float() + 3.0) / shape.at(kelvin) }
+  Rate { ..shape, value: draw_power(edit rng, 3.0, 10.0) / shape.at(kelvin) }
 }
 
 // Equilibria settle during a hold, and then a ramp slows them, often until they freeze. Some have
@@ -366,10 +356,7 @@ fn final_concentrations(text: Str) -> List<F64> {
 }
 
 fn expect_same_end(text: Str, other_text: Str) {
-  wanted = final_concentrations(other_text)
-  for at, found in final_concentrations(text) {
-    expect (found - wanted[at]).abs() <= 1e-6 * wanted[at] + 1e-11
-  }
+  expect_all_near(final_concentrations(text), final_concentrations(other_text))
 }
 
 test "the curves don't depend on how often they're sampled, even as reactions freeze" {
@@ -388,7 +375,7 @@ fn draw_flash_batch(edit rng: random.Rng) -> PlainBatch {
   })
 
   PlainBatch {
-    initial: List.filled_by(species_count, _ => 10.0.pow(-3.0 * rng.float())),
+    initial: List.filled_by(species_count, _ => draw_power(edit rng, 0.0, -3.0)),
     reactions,
     points: [(0.0, 420.0)],
   }

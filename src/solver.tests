@@ -1,7 +1,7 @@
 import random
 import ./arrhenius { RateConstant }
 import ./dosing { Addition }
-import ./helpers { network_of, reaction }
+import ./helpers { draw_power, network_of, reaction }
 import ./network { Reaction, Term }
 import ./temperature { Point }
 
@@ -149,8 +149,6 @@ fn random_side(edit rng: random.Rng) -> List<(u16, Size)> {
   side
 }
 
-fn random_constant(edit rng: random.Rng) -> F64 { 10.0.pow(12.0 * rng.float() - 4.0) }
-
 // Returns reactions among small carbon clusters, with rate constants from 1e-4 to 1e8, on a ramp.
 // About half of the species start at zero.
 fn random_batch(seed: Int) -> Batch {
@@ -159,8 +157,8 @@ fn random_batch(seed: Int) -> Batch {
   while network.reactions.size < wanted {
     left = random_side(edit rng)
     right = random_side(edit rng)
-    back: F64? = if rng.below(3) == 0 { random_constant(edit rng) } else { none }
-    var drawn = reaction(left, right, random_constant(edit rng), back)
+    back: F64? = if rng.below(3) == 0 { draw_power(edit rng, -4.0, 8.0) } else { none }
+    var drawn = reaction(left, right, draw_power(edit rng, -4.0, 8.0), back)
     drawn.forward.reference_kelvin = 300.0
     drawn.forward.activation_energy = 8e4 * rng.float()
     network.add(drawn) catch _ {}  // Most draws don't balance.
@@ -172,7 +170,8 @@ fn random_batch(seed: Int) -> Batch {
   batch
 }
 
-fn expect_books_add_up(batch: Batch, sample: Sample) {
+// No carbon is made or lost, and the extents explain each change in concentration.
+fn expect_conservation(batch: Batch, sample: Sample) {
   var carbon = 0.0, unexplained = copy sample.concentrations
   for at, species in batch.network.species {
     expect sample.concentrations[at] >= 0.0
@@ -200,7 +199,7 @@ fn expect_books_add_up(batch: Batch, sample: Sample) {
 test "random stiff networks finish, keep their atoms and match their extents" {
   set_time_limit(120s)
   batch = random_batch(each(0..60))
-  for sample in run(batch).samples { expect_books_add_up(batch, sample) }
+  for sample in run(batch).samples { expect_conservation(batch, sample) }
 }
 
 test "species that decay past the smallest float don't stall the run" {

@@ -1,119 +1,15 @@
 // Checks the curves of drawn recipes, against the plain model and against each other.
 
 import random
+import ./drawn_batch {
+  draw_batch, draw_fed_batch, draw_flash_batch, draw_freezing_batch, draw_slow_batch, recipe_text,
+  slow_times, times, with_orders,
+}
 import ./helpers { draw_power, expect_all_near }
-import ./plain_model { PlainAddition, PlainBatch, PlainReaction, Rate, species_count }
+import ./plain_model { PlainAddition, PlainBatch, Rate, species_count }
 import ./recipe
 import ./rosenbrock { Tolerance }
 import ./solver
-
-const carbons = [1, 1, 1, 2, 2, 3]
-
-// The samples, the temperature program's points and the additions' times are drawn from these.
-const times = [0.0, 1e-4, 0.02, 1.0, 10.0, 25.0, 40.0, 60.0]
-
-// Rate constants run from 1e-3 to 1e5.
-fn draw_rate(edit rng: random.Rng) -> Rate {
-  Rate {
-    value: draw_power(edit rng, -3.0, 5.0),
-    kilojoules: if rng.chance(0.25) { 0.0 } else { F64(rng.between(-10, 70)) },
-  }
-}
-
-fn draw_side(edit rng: random.Rng) -> List<Int> {
-  List.filled_by(rng.between(1, 3), _ => rng.below(species_count))
-}
-
-fn draw_reaction(edit rng: random.Rng) -> PlainReaction {
-  loop {
-    left = draw_side(edit rng)
-    right = draw_side(edit rng)
-    if left.sum(species => carbons[species]) != right.sum(species => carbons[species]) { continue }
-    backward: Rate? = if rng.chance(0.4) { draw_rate(edit rng) } else { none }
-    return PlainReaction { left, right, forward: draw_rate(edit rng), backward }
-  }
-}
-
-fn draw_batch(edit rng: random.Rng) -> PlainBatch {
-  corners = List.filled_by(rng.below(5), _ => rng.below(times.size)) + [0]
-  PlainBatch {
-    initial: List.filled_by(species_count, _ => if rng.chance(0.3) { 0.0 } else { rng.float() }),
-    reactions: List.filled_by(rng.between(2, 6), _ => draw_reaction(edit rng)),
-    points: corners.sorted().map(at => (times[at], F64(rng.between(270, 330)))),
-  }
-}
-
-// Solvents, solids and solutions, whose times often overlap or coincide.
-fn draw_addition(edit rng: random.Rng, moments: [F64]) -> PlainAddition {
-  first = moments[rng.below(moments.size)]
-  second = if rng.chance(0.3) { first } else { moments[rng.below(moments.size)] }
-  PlainAddition {
-    liters: if rng.chance(0.25) { 0.0 } else { draw_power(edit rng, -2.0, 1.0) },
-    moles: List.filled_by(species_count, _ => if rng.chance(0.7) { 0.0 } else { rng.float() }),
-    from: min(first, second),
-    to: max(first, second),
-  }
-}
-
-fn draw_fed_batch(edit rng: random.Rng, moments: [F64]) -> PlainBatch {
-  PlainBatch {
-    ..draw_batch(edit rng),
-    liters: 0.2 + 2.0 * rng.float(),
-    additions: List.filled_by(rng.between(1, 4), _ => draw_addition(edit rng, moments)),
-  }
-}
-
-fn addition_text(addition: PlainAddition, edit rng: random.Rng) -> Text {
-  var text = if rng.chance(0.5) { "{addition.liters} L" } else { "{1000.0 * addition.liters} mL" }
-  text += if addition.from == addition.to {
-    " at {addition.from} s"
-  } else {
-    " from {addition.from} s to {addition.to} s"
-  }
-
-  for species, moles in addition.moles {
-    if moles == 0.0 { continue }
-    as_concentration = addition.liters > 0.0 and rng.chance(0.5)
-    text += "; s{species} "
-      + if as_concentration { "{moles / addition.liters} mol/L" } else { "{moles} mol" }
-  }
-
-  text
-}
-
-// The same rate can be written in any of three ways.
-fn rate_text(rate: Rate, edit rng: random.Rng) -> Text {
-  if rate.kilojoules == 0.0 {
-    "k {rate.value}"
-  } else if rng.chance(0.5) {
-    "k {rate.at(323.15)} at 50 C Ea {rate.kilojoules} kJ/mol"
-  } else {
-    "A {rate.at(F64.infinity())} Ea {1000.0 * rate.kilojoules} J/mol"
-  }
-}
-
-fn side_text(molecules: [Int]) -> Text {
-  molecules.chunks_by(species => species).map(same => "{same.size} s{same[0]}").join(" + ")
-}
-
-fn recipe_text(batch: PlainBatch, sample_times: [F64], edit rng: random.Rng) -> Text {
-  var text = "product s0\nlimit s1 <= 1 mol/L\n"
-  for at, amount in batch.initial { text += "species s{at} C{carbons[at]} {amount} mol/L\n" }
-  for (seconds, kelvin) in batch.points { text += "temperature {kelvin} K at {seconds} s\n" }
-  for seconds in sample_times { text += "sample at {seconds} s\n" }
-  for at, reaction in batch.reactions {
-    arrow = if reaction.backward is none { "->" } else { "<=>" }
-    text += "reaction r{at}: {side_text(reaction.left)} {arrow} {side_text(reaction.right)}"
-    text += "; {rate_text(reaction.forward, edit rng)}"
-    if reaction.backward is some(rate) { text += "; reverse {rate_text(rate, edit rng)}" }
-    for species, order in reaction.orders { text += "; order s{species} {order}" }
-    text += "\n"
-  }
-
-  for at, addition in batch.additions { text += "add a{at}: {addition_text(addition, edit rng)}\n" }
-  if batch.liters is some(liters) { text += "volume {liters} L\n" }
-  text
-}
 
 fn expect_agreement(batch: PlainBatch, edit rng: random.Rng) {
   sample_times = times.filter(time => time == 0.0 or time == 60.0 or rng.chance(0.5))
@@ -143,45 +39,11 @@ test "drawn fed batches give the plain model's concentrations, extents and volum
   expect_agreement(batch, edit rng)
 }
 
-// With `lasting` orders, only a species that the reaction doesn't use up gets order 0, so none can
-// run out.
-type Orders = lasting | zero
-
-// Gives orders to some reactants of the one-way reactions.
-fn with_orders(take batch: PlainBatch, orders: Orders, edit rng: random.Rng) -> PlainBatch {
-  for edit reaction in batch.reactions {
-    if reaction.backward is not none { continue }
-    for species in reaction.left {
-      if not rng.chance(0.6) { continue }
-      least = if reaction.makes(species) < 0 { 1 } else { 0 }
-      reaction.orders[species] = match orders {
-        :lasting => rng.between(least, 3)
-        :zero => 0
-      }
-    }
-  }
-
-  batch
-}
-
 test "drawn batches with orders, fed or not, give the plain model's results" {
   set_time_limit(120s)
   var rng = random.new(each(0..60))
   batch = if rng.chance(0.5) { draw_batch(edit rng) } else { draw_fed_batch(edit rng, times) }
   expect_agreement(with_orders(batch, :lasting, edit rng), edit rng)
-}
-
-const slow_times = [0.0, 10.0, 25.0, 40.0, 60.0]
-
-fn draw_slow_batch(edit rng: random.Rng) -> PlainBatch {
-  var batch = with_orders(draw_fed_batch(edit rng, slow_times), :zero, edit rng)
-  batch.points = [(0.0, 290.0), (25.0, 305.0), (25.0, 285.0)]
-  for edit reaction in batch.reactions {
-    reaction.forward.value = 0.05 * rng.float()
-    if edit reaction.backward is some(rate) { rate.value = 0.05 * rng.float() }
-  }
-
-  batch
 }
 
 test "drawn slow batches whose reactants run out give what the model does in thin slices" {
@@ -275,81 +137,6 @@ test "a reactant of order 0 builds up between drawn fast reactions, once its sup
   }
 }
 
-// Some of these are as close as a recipe's times can be, and one is after the batch ends.
-const close_times = [0.0, 1e-250, 1e-9, 7.0, 7.0000000000001, 7.001, 33.0, 60.0, 90.0]
-
-fn moles_by_the_books(batch: PlainBatch, sample: solver.Sample, species: Int) -> F64 {
-  var moles = batch.initial[species] * (batch.liters else 1.0)
-  for addition in batch.additions {
-    if addition.to <= sample.seconds {
-      moles += addition.moles[species]
-    } else if addition.from < sample.seconds {
-      moles += addition.moles[species] * (sample.seconds - addition.from)
-        / (addition.to - addition.from)
-    }
-  }
-
-  for at, reaction in batch.reactions {
-    moles += F64(reaction.makes(species)) * sample.extents[at] * sample.liters
-  }
-
-  moles
-}
-
-fn expect_books_add_up(batch: PlainBatch, edit rng: random.Rng) {
-  sample_times = close_times.filter(time => time == 60.0 or (time < 60.0 and rng.chance(0.4)))
-  parsed = recipe.parse(recipe_text(batch, sample_times, edit rng), 1000)
-  loose = solver.Settings { tolerance: Tolerance { relative: 1e-3, absolute: 1e-9 } }
-  for sample in solver.run(parsed.batch, loose).samples {
-    // A fast cycle's extents are huge, and a float only holds 16 digits of each.
-    allowed = 1e-10 + 1e-13 * sample.liters * sample.extents.sum(extent => extent.abs())
-    for species, amount in sample.concentrations {
-      expect amount >= 0.0
-      expect (amount * sample.liters).is_near(moles_by_the_books(batch, sample, species), allowed)
-    }
-  }
-}
-
-test "the books add up at every sample, however brief the additions and loose the tolerance" {
-  set_time_limit(120s)
-  var rng = random.new(each(0..200))
-  batch = draw_fed_batch(edit rng, close_times)
-  expect_books_add_up(batch, edit rng)
-}
-
-test "the books add up whatever the orders are, even as fast reactions run out of reactants" {
-  set_time_limit(120s)
-  var rng = random.new(each(0..200))
-  ordered = with_orders(draw_fed_batch(edit rng, close_times), :lasting, edit rng)
-  batch = with_orders(ordered, :zero, edit rng)
-  expect_books_add_up(batch, edit rng)
-}
-
-// Rate constants run from 1e3 to 1e10 at `kelvin`.
-fn draw_fast_rate(edit rng: random.Rng, kelvin: F64, kilojoules: F64) -> Rate {
-  shape = Rate { value: 1.0, kilojoules }
-  Rate { ..shape, value: draw_power(edit rng, 3.0, 10.0) / shape.at(kelvin) }
-}
-
-// Equilibria settle during a hold, and then a ramp slows them, often until they freeze. Some have
-// negative activation energies, so it's heat that slows them.
-fn draw_freezing_batch(edit rng: random.Rng) -> PlainBatch {
-  cold = F64(rng.between(150, 270))
-  hot = F64(rng.between(350, 450))
-  (first, last, sign) = if rng.chance(0.75) { (hot, cold, 1.0) } else { (cold, hot, -1.0) }
-  reactions = List.filled_by(rng.between(1, 3), _ => PlainReaction {
-    ..draw_reaction(edit rng),
-    forward: draw_fast_rate(edit rng, first, sign * F64(rng.between(60, 130))),
-    backward: draw_fast_rate(edit rng, first, sign * F64(rng.between(60, 130))),
-  })
-
-  PlainBatch {
-    initial: List.filled_by(species_count, _ => 0.1 + rng.float()),
-    reactions,
-    points: [(0.0, first), (40.0, first), (60.0, last)],
-  }
-}
-
 fn final_concentrations(text: Str) -> List<F64> {
   samples = solver.run(recipe.parse(text, 10_000).batch).samples
   samples[samples.size - 1].concentrations
@@ -364,21 +151,6 @@ test "the curves don't depend on how often they're sampled, even as reactions fr
   var rng = random.new(each(0..100))
   text = recipe_text(draw_freezing_batch(edit rng), [60.0], edit rng)
   expect_same_end(text, "{text}sample every 0.1 s until 60 s")
-}
-
-// Nothing happens at 100 K, and at 420 K everything is over in a flash.
-fn draw_flash_batch(edit rng: random.Rng) -> PlainBatch {
-  reactions = List.filled_by(rng.between(2, 3), _ => PlainReaction {
-    ..draw_reaction(edit rng),
-    forward: draw_fast_rate(edit rng, 420.0, F64(rng.between(110, 130))),
-    backward: none,
-  })
-
-  PlainBatch {
-    initial: List.filled_by(species_count, _ => draw_power(edit rng, 0.0, -3.0)),
-    reactions,
-    points: [(0.0, 420.0)],
-  }
 }
 
 test "a frozen wait before the heat doesn't change what a batch makes" {

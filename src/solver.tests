@@ -1,15 +1,8 @@
 import random
 import ./arrhenius { RateConstant }
-import ./dosing { Addition }
-import ./helpers { draw_power, network_of, reaction }
-import ./network { Reaction, Term }
+import ./helpers { conversion_of, draw_power, feeding, held, is_close, network_of, reaction }
+import ./network { Reaction }
 import ./temperature { Point }
-
-fn held(network: Network, initial: [F64], sample_times: [F64]) -> Batch {
-  Batch { network, initial, program: Program(300.0), schedule: Schedule(sample_times) }
-}
-
-fn is_close(found: F64, wanted: F64) -> Bool { (found - wanted).abs() <= 2e-7 * wanted.abs() }
 
 test "Robertson's problem matches its published solution" {
   network = network_of(
@@ -211,11 +204,6 @@ test "species that decay past the smallest float don't stall the run" {
   expect run(random_batch(5668), settings).samples[3].concentrations[3] == 0.0
 }
 
-fn feeding(liters: F64, species: Size, moles: F64, start: F64, end: F64) -> Dosing {
-  whole = Portion { liters, moles: Map.of_pairs([(species, moles)]) }
-  Dosing { additions: [Addition { name: "test", whole, start, end }] }
-}
-
 test "a flow between two samples goes in whole, however brief it is" {
   (start, end) = each((0.0, 5e-324), (0.0, 1e-305), (0.0, 2e-200), (0.0, 1e-30), (5.0, 5.0 + 1e-12))
   liters = each(0.0, 1e-3, 1e6)
@@ -252,14 +240,6 @@ test "a fed reagent is used up as it comes, until what it reacts with runs out" 
   expect is_close(past.concentrations[0], 1.0 / 1.5) and past.concentrations[1] < 1e-20
 }
 
-// Returns a reaction from one species to the next, of the given order.
-fn conversion_of(species: Size, k: F64, order: u16) -> Reaction {
-  Reaction {
-    ..reaction([(1, species)], [(1, species + 1)], k),
-    orders: Map.of_pairs([(species, order)]),
-  }
-}
-
 test "a reaction matches its formula, up to the highest order" {
   order: u16 = each(2, 7, 300, 65535)
   network = network_of(["C", "C"], [conversion_of(0, 0.3, order)])
@@ -269,147 +249,4 @@ test "a reaction matches its formula, up to the highest order" {
     expect is_close(sample.concentrations[0], left)
     expect is_close(sample.concentrations[1], 1.0 - left)
   }
-}
-
-test "a reaction of order 0 keeps its pace to the end of its reactant, and then stops" {
-  k = each(1e-6, 1.0, 1e12)
-  amount = each(1e-9, 1.0)
-  network = network_of(["C", "C"], [conversion_of(0, k, 0)])
-  sample_times = [0.5, 0.999_999, 1.000_001, 1e3].map(share => share * amount / k)
-  samples = run(held(network, [amount, 0.0], sample_times)).samples
-  for sample in samples {
-    used = min(k * sample.seconds, amount)
-    expect sample.concentrations[0].is_near(amount - used, 1e-12 * amount)
-    expect sample.concentrations[1].is_near(used, 1e-12 * amount)
-    expect sample.extents[0].is_near(used, 1e-12 * amount)
-  }
-
-  expect samples[3].concentrations[0] == 0.0
-}
-
-test "a reaction of order 0 takes what's fed, up to its own rate" {
-  per_second = each(1e-9, 0.05, 0.1, 0.1001, 0.3)
-  batch = Batch {
-    ..held(network_of(["C", "C"], [conversion_of(0, 0.1, 0)]), [0.0, 0.0], [5.0, 20.0, 90.0]),
-    dosing: feeding(0.0, 0, 10.0 * per_second, 10.0, 20.0),
-  }
-
-  solved = run(batch)
-  [waiting, fed, drained] = solved.samples else panic("there are three samples")
-  expect waiting.concentrations == [0.0, 0.0]
-  expect is_close(fed.concentrations[1], 10.0 * min(per_second, 0.1))
-  expect fed.concentrations[0].is_near(10.0 * max(per_second - 0.1, 0.0), 1e-12)
-  expect is_close(drained.concentrations[1], 10.0 * per_second)
-  expect solved.effort.accepted < 1_000
-}
-
-// After a frozen wait of 100 s, a catalyst forms, which makes the supply of the second species
-// t mol/(L s). It's used at 3 mol/(L s).
-fn rising_supply(stock: F64, end: F64) -> Batch {
-  supply = Reaction {
-    ..reaction([(1, 0), (1, 4)], [(1, 1), (1, 4)], 1.0),
-    orders: Map.of_pairs([(0, 0)]),
-  }
-
-  var reactions = [supply, conversion_of(1, 3.0, 0), conversion_of(3, 1.0, 0)]
-  for edit listed in reactions {
-    listed.forward.reference_kelvin = 300.0
-    listed.forward.activation_energy = 1e5
-  }
-
-  network = network_of(["C", "C", "C", "Pt", "Pt"], reactions)
-  var batch = held(network, [999.0, stock, 0.0, 99.0, 0.0], [100.0 + end])
-  batch.program = Program(100.0)
-  batch.program.add(Point { seconds: 100.0, kelvin: 100.0 })
-  batch.program.add(Point { seconds: 100.0, kelvin: 300.0 })
-  batch
-}
-
-test "a reactant of order 0 builds up from the moment that its supply passes its use" {
-  end = each(3.01, 4.0, 10.0)
-  built_up = run(rising_supply(0.0, end)).samples[0].concentrations[1]
-  expect is_close(built_up, (end - 3.0).powi(2) / 2.0)
-}
-
-test "reactions that are short of the same reactant share it by their rates" {
-  other = Reaction { ..conversion_of(0, 3.0, 0), products: [Term { species: 2, coefficient: 1 }] }
-  batch = Batch {
-    ..held(network_of(["C", "C", "C"], [conversion_of(0, 1.0, 0), other]), [0.0, 0.0, 0.0], [10.0]),
-    dosing: feeding(1.0, 0, 8.0, 0.0, 10.0),
-  }
-
-  found = run(batch).samples[0].concentrations
-  expect is_close(found[1], 1.0) and is_close(found[2], 3.0)
-}
-
-test "two reactants of order 0 that are fed in just the right ratio are both used as they come" {
-  ratio: u16 = each(1, 3)
-  joining = Reaction {
-    ..reaction([(ratio, 0), (1, 1)], [(1, 2)], each(1.0, 1e9)),
-    orders: Map.of_pairs([(0, 0), (1, 0)]),
-  }
-
-  var batch = held(network_of(["H", "N", "NH{ratio}"], [joining]), [0.0, 0.0, 0.0], [20.0])
-  batch.dosing = feeding(1.0, 1, 0.1, 10.0, 20.0)
-  batch.dosing.additions[0].whole.moles[0] = 0.1 * F64(ratio)
-
-  solved = run(batch, Settings { max_steps: 1_000 })
-  expect is_close(solved.samples[0].concentrations[2], 0.05)
-}
-
-// Returns an empty cycle of two reactions of order 0, which is fed after a long wait.
-fn fed_cycle(k: F64, moles: F64) -> Batch {
-  back = Reaction {
-    ..conversion_of(1, 0.3 * k, 0),
-    products: [Term { species: 0, coefficient: 1 }],
-  }
-
-  Batch {
-    ..held(network_of(["C", "C"], [conversion_of(0, k, 0), back]), [0.0, 0.0], [1e4, 2e4]),
-    dosing: feeding(0.0, 0, moles, 1e4, 2e4),
-  }
-}
-
-test "an empty cycle of order 0 waits, and then keeps all that it's fed" {
-  (k, moles) = each((1e-3, 1.0), (1e-3, 1e-12), (1e9, 1.0))
-  samples = run(fed_cycle(k, moles), Settings { max_steps: 1_000 }).samples
-  expect samples[0].concentrations == [0.0, 0.0] and samples[0].extents == [0.0, 0.0]
-  expect is_close(samples[1].concentrations.sum(), moles)
-}
-
-test "a feed that floats can't hold beside its cycle makes the run give up, and isn't lost" {
-  expect run(fed_cycle(1e9, 1e-12), Settings { max_steps: 20_000 }) fails Stuck {
-    obstacle: :out_of_steps,
-    ..,
-  }
-}
-
-// The solver follows such polynomials exactly, so its steps grow long enough to cross the whole
-// dip.
-test "a reactant of order 0 that runs out and comes back isn't borrowed from meanwhile" {
-  stock = each(1.0, 4.2, 4.49)
-  end = each(6.0, 9.0, 30.0)
-  built_up = run(rising_supply(stock, end)).samples[0].concentrations[1]
-  expect is_close(built_up, (end - 3.0).powi(2) / 2.0)
-}
-
-test "a supply that briefly passes a reaction's rate doesn't speed it up" {
-  // A second catalyst decays steadily, which makes the supply t (1 - t / 12.1) mol/(L s).
-  supply = Reaction {
-    ..reaction([(1, 0), (1, 3), (1, 4)], [(1, 1), (1, 3), (1, 4)], 1.0),
-    orders: Map.of_pairs([(0, 0)]),
-  }
-
-  reactions = [supply, conversion_of(1, 3.0, 0), conversion_of(4, 1.0 / 12.1, 0)]
-  network = network_of(["C", "C", "C", "Pt", "N", "N"], reactions)
-  end = each(6.65, 6.8, 7.1)
-  first = F64(each(1..6))
-  batch = Batch {
-    ..held(network, [99.0, 0.0, 0.0, 0.0, 1.0, 0.0], [first, end]),
-    dosing: feeding(0.0, 3, 10.0, 0.0, 10.0),
-  }
-
-  // It's above 3 mol/(L s) from 5.5 s to 6.6 s, and what builds up then lasts until 7.15 s.
-  surplus = (end - 5.5).powi(2) * (7.15 - end) / 36.3
-  expect is_close(run(batch).samples[1].concentrations[1], surplus)
 }

@@ -1,5 +1,5 @@
 #!/usr/bin/env python3
-"""Compares the built program, on the example, with a solution that shares none of its methods.
+"""Compares the built program, on the alkylation example, with a solution by other methods.
 
 The rate laws are written out by hand. The fast proton transfer is taken to be at equilibrium, which
 leaves three slow extents that the classical Runge-Kutta method can follow.

@@ -10,14 +10,22 @@ import ./report { Report }
 import ./rosenbrock { Tolerance }
 import ./solver { Settings, Stuck }
 
+const defaults = Settings {}
+
 // Simulates a stirred batch, and finds the stop with the most product within an impurity limit.
 data Options {
-  recipe: cli.FileOrDash,            // the recipe's file, or - for standard input
-  csv: Bool,                         // print CSV, with the advice on standard error
-  no_steps: Bool,                    // leave the line of solver steps out of the report
-  rtol: RelativeError = 1e-8,        // the relative error allowed in each step
-  atol: AbsoluteError = 1e-20,       // the smallest concentration that matters, in mol/L
-  max_steps: StepCount = 1_000_000,  // give up after this many steps
+  // the recipe's file, or - for standard input
+  recipe: cli.FileOrDash,
+  // print CSV, with the advice on standard error
+  csv: Bool,
+  // leave the line of solver steps out of the report
+  no_steps: Bool,
+  // the relative error allowed in each step
+  rtol: RelativeError = defaults.tolerance.relative,
+  // the smallest concentration that matters, in mol/L
+  atol: AbsoluteError = defaults.tolerance.absolute,
+  // give up after this many steps
+  max_steps: StepCount = defaults.max_steps,
 }
 
 Options is cli.Cli { recipe as "RECIPE" }

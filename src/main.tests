@@ -313,6 +313,16 @@ fn steps_kept(arguments: Str) -> Int {
   rest.cut(' ').0.to_int() else panic("the steps aren't a number")
 }
 
+test "an option that's left out has the default that README.md gives" with scenarios {
+  with_tool(() => {
+    help = run_command("--help").stdout
+    for (option, value) in [("--rtol", "1e-8"), ("--atol", "1e-20"), ("--max-steps", "1000000")] {
+      expect help.lines()
+        .any(line => line.contains(option) and line.ends_with("({value} by default)"))
+    }
+  })
+}
+
 test "each option reaches the code that it's for" with scenarios {
   with_tool(() => {
     expect steps_kept("- --rtol 1e-3") < steps_kept("-") < steps_kept("- --rtol 1e-11")

@@ -1,9 +1,10 @@
 import ./recipe
+import ./rosenbrock { Tolerance }
 import ./solver
 
 fn report_of(text: Str) -> Report {
   parsed = recipe.parse(text, 100_000)
-  Report(parsed, solver.run(parsed.batch), 1e-20)
+  Report(parsed, solver.run(parsed.batch), Tolerance {}.absolute)
 }
 
 // With x = k t, A = exp(-2x), B = 2 (exp(-x) - exp(-2x)) and C = (1 - exp(-x))^2.

@@ -1,10 +1,10 @@
 // Reads a recipe file, whose format is in README.md.
 
-import ./addition
+import ./add_line
 import ./dosing { Addition, Dosing }
-import ./equation { find_species }
 import ./formula
 import ./network { Imbalance, Network, Species }
+import ./reaction_line { find_species }
 import ./schedule { Schedule }
 import ./solver { Batch }
 import ./stopping { Goal, Limit }
@@ -125,7 +125,7 @@ fn Draft.set_volume(edit self, words: [Str]) {
 }
 
 fn Draft.add_addition(edit self, words: [Str]) {
-  added = addition.parse(words.join(" "), @positions)
+  added = add_line.parse(words.join(" "), @positions)
   if @liters is none {
     fail mistake("an addition needs a 'volume' line, such as 'volume 2 L'")
   }
@@ -138,7 +138,7 @@ fn Draft.add_addition(edit self, words: [Str]) {
 }
 
 fn Draft.add_reaction(edit self, words: [Str]) {
-  reaction = equation.parse(words.join(" "), @positions)
+  reaction = reaction_line.parse(words.join(" "), @positions)
   if not @reaction_names.add(reaction.name) {
     fail mistake("there's already a reaction named '{reaction.name}'")
   }

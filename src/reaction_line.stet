@@ -1,5 +1,6 @@
-// Reads a reaction, such as `dimerize: 2 A <=> B; k 0.1 at 25 C Ea 60 kJ/mol; reverse k 1e-3` or
-// `decompose: 2 H2O2 -> 2 H2O + O2; k 1e-4; order H2O2 1`.
+// Reads the rest of a `reaction` line, such as either of these:
+//   dimerize: 2 A <=> B; k 0.1 at 25 C Ea 60 kJ/mol; reverse k 1e-3
+//   decompose: 2 H2O2 -> 2 H2O + O2; k 1e-4; order H2O2 1
 
 import ./arrhenius { RateConstant }
 import ./network { Reaction, Term }

@@ -1,7 +1,8 @@
-// Reads an addition, such as `dose: 500 mL from 10 min to 70 min; B 2 mol/L; W 0.1 mol`.
+// Reads the rest of an `add` line, such as:
+//   dose: 500 mL from 10 min to 70 min; B 2 mol/L; W 0.1 mol
 
 import ./dosing { Addition, Portion }
-import ./equation { find_species }
+import ./reaction_line { find_species }
 import ./units { mistake }
 
 // `positions` gives each species' position by its name.

@@ -2,17 +2,13 @@
 //   dose: 500 mL from 10 min to 70 min; B 2 mol/L; W 0.1 mol
 
 import ./dosing { Addition, Portion }
-import ./reaction_line { find_species }
-import ./units { mistake }
+import ./reading { Named, find_species, mistake, split_named }
+import ./units
 
 // `positions` gives each species' position by its name.
 pub fn parse(text: Str, positions: Map<Text, Size>) -> Addition {
   usage = "expected 'add NAME: 100 mL at 90 min' or 'add NAME: 1 L from 10 min to 70 min'"
-  (label, some(body)) = text.cut(':') else fail mistake(usage)
-  [name] =
-    label.words().list() else fail mistake("an addition's name is one word, before the colon")
-
-  parts = body.split(';').map(part => part.words().list())
+  Named { name, parts } = split_named(text, "an addition", usage)
   (start, end) = match parts[0] {
     [_, _, "at", time, unit] => (units.seconds(time, unit), units.seconds(time, unit))
     [_, _, "from", first, first_unit, "to", last, last_unit] =>

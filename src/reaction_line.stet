@@ -4,15 +4,13 @@
 
 import ./arrhenius { RateConstant }
 import ./network { Reaction, Term }
-import ./units { mistake }
+import ./reading { Named, find_species, mistake, split_named }
+import ./units
 
 // `positions` gives each species' position by its name.
 pub fn parse(text: Str, positions: Map<Text, Size>) -> Reaction {
-  (label, some(body)) =
-    text.cut(':') else fail mistake("expected 'reaction NAME: A + B -> C; k NUMBER'")
-  [name] = label.words().list() else fail mistake("a reaction's name is one word, before the colon")
-
-  parts = body.split(';').map(part => part.words().list())
+  usage = "expected 'reaction NAME: A + B -> C; k NUMBER'"
+  Named { name, parts } = split_named(text, "a reaction", usage)
   equation = parts[0]
   arrow = equation.find_where(word => word is "->" | "<=>")
     else fail mistake("expected -> or <=>, with a space on each side")
@@ -51,10 +49,6 @@ fn add_order(edit reaction: Reaction, words: [Str], positions: Map<Text, Size>) 
 
   if reaction.orders.has(species) { fail mistake("'{name}' already has an order") }
   reaction.orders[species] = parse_order(number)
-}
-
-pub fn find_species(name: Str, positions: Map<Text, Size>) -> Size {
-  positions.get(name) else fail mistake("there's no species named '{name}'")
 }
 
 fn parse_side(words: [Str], positions: Map<Text, Size>) -> List<Term> {

@@ -4,12 +4,13 @@ import ./add_line
 import ./dosing { Addition, Dosing }
 import ./formula
 import ./network { Imbalance, Network, Species }
-import ./reaction_line { find_species }
+import ./reaction_line
+import ./reading { Mistake, find_species, mistake }
 import ./schedule { Schedule }
 import ./solver { Batch }
 import ./stopping { Goal, Limit }
 import ./temperature { Point, Program }
-import ./units { Mistake, mistake }
+import ./units
 
 // A recipe with no volume is run as one liter, and its results are given per liter.
 pub data Recipe { batch: Batch, goal: Goal, has_volume: Bool }
@@ -20,7 +21,7 @@ pub data Refusal { line: Int? = none, message: Text }
 pub fn parse(text: Str, max_steps: Int) -> Recipe {
   // The species and the volume are read first, so that other lines may come before them.
   var draft = Draft { max_steps }
-  each_statement(text, (keyword, words) => match keyword {
+  each_statement(text, (keyword, words, _) => match keyword {
     "species" => draft.add_species(words)
     "volume" => draft.set_volume(words)
     else => {}
@@ -28,10 +29,10 @@ pub fn parse(text: Str, max_steps: Int) -> Recipe {
 
   draft.network = Network(draft.species)
 
-  each_statement(text, (keyword, words) => match keyword {
+  each_statement(text, (keyword, words, rest) => match keyword {
     "species" | "volume" => {}
-    "add" => draft.add_addition(words)
-    "reaction" => draft.add_reaction(words)
+    "add" => draft.add_addition(rest)
+    "reaction" => draft.add_reaction(rest)
     "temperature" => draft.add_temperature(words)
     "sample" => draft.add_samples(words)
     "product" => draft.set_product(words)
@@ -43,7 +44,8 @@ pub fn parse(text: Str, max_steps: Int) -> Recipe {
   draft.finish()
 }
 
-fn each_statement(text: Str, handle: fn(Str, [Str]) fails Mistake) {
+// `handle` gets each line's keyword, and then what follows that, both in words and as it's written.
+fn each_statement(text: Str, handle: fn(Str, [Str], Str) fails Mistake) {
   for index, line in text.trim_prefix("\u{feff}").lines() {
     statement = without_comment(line) else fail Refusal {
       line: index + 1,
@@ -56,7 +58,10 @@ fn each_statement(text: Str, handle: fn(Str, [Str]) fails Mistake) {
       fail Refusal { line: index + 1, message: "this line has a control character" }
     }
 
-    handle(words[0], words[1..]) catch e { fail Refusal { line: index + 1, message: e.message } }
+    rest = statement.trim_start().trim_prefix(words[0])
+    handle(words[0], words[1..], rest) catch e {
+      fail Refusal { line: index + 1, message: e.message }
+    }
   }
 }
 
@@ -124,8 +129,8 @@ fn Draft.set_volume(edit self, words: [Str]) {
   @liters = liters
 }
 
-fn Draft.add_addition(edit self, words: [Str]) {
-  added = add_line.parse(words.join(" "), @positions)
+fn Draft.add_addition(edit self, text: Str) {
+  added = add_line.parse(text, @positions)
   if @liters is none {
     fail mistake("an addition needs a 'volume' line, such as 'volume 2 L'")
   }
@@ -137,8 +142,8 @@ fn Draft.add_addition(edit self, words: [Str]) {
   @additions.push(added)
 }
 
-fn Draft.add_reaction(edit self, words: [Str]) {
-  reaction = reaction_line.parse(words.join(" "), @positions)
+fn Draft.add_reaction(edit self, text: Str) {
+  reaction = reaction_line.parse(text, @positions)
   if not @reaction_names.add(reaction.name) {
     fail mistake("there's already a reaction named '{reaction.name}'")
   }

@@ -1,8 +1,7 @@
 // Reads the numbers in a recipe, and converts them to seconds, kelvin, liters, moles and J/mol.
 
 import printf
-
-pub data Mistake { message: Text }
+import ./reading { mistake }
 
 pub const zero_celsius = 273.15
 
@@ -14,8 +13,6 @@ pub table TimeUnit | seconds: F64 {
   min              | 60.0
   h                | 3600.0
 }
-
-pub fn mistake(take message: Text) -> Mistake { Mistake { message } }
 
 // Reads a number that can't be negative.
 pub fn amount(number: Str) -> F64 {

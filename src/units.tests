@@ -1,3 +1,5 @@
+import ./reading { Mistake }
+
 test "equal times in different units are equal" {
   expect seconds("1.1", "h") == seconds("66", "min")
   expect seconds("700", "ms") == 0.7

@@ -40,11 +40,11 @@ pub spec fn no_change_between(additions: [Addition], from: F64, to: F64) -> Bool
 }
 
 // What happens from one change until the next. `liters` is the volume just after the charge.
-data Stretch { charge: Portion = Portion {}, liters: F64 = 0.0, flow: Portion = Portion {} }
+data Period { charge: Portion = Portion {}, liters: F64 = 0.0, flow: Portion = Portion {} }
 
 // A dosing in order of time, so that a long log needn't be searched line by line. There's a change
-// at time 0 and wherever an addition starts or ends, and each has a stretch.
-pub type Timeline { pub readonly changes: Schedule, stretches: List<Stretch> }
+// at time 0 and wherever an addition starts or ends, and each has a period.
+pub type Timeline { pub readonly changes: Schedule, periods: List<Period> }
 
 pub fn Timeline.new(dosing: Dosing) -> Timeline {
   claim every addition in dosing.additions {
@@ -55,17 +55,21 @@ pub fn Timeline.new(dosing: Dosing) -> Timeline {
   changes =
     Schedule(additions.map(added => added.start) + additions.map(added => added.end) + [0.0])
   times = changes.times
-  var stretches = List.filled(times.size, Stretch {}), finishing = List.filled(times.size, 0.0)
+  var periods = List.filled(times.size, Period {})
+
+  // At each change, these are the whole liters of the additions that end there, and the liters so
+  // far of the flows that go on.
+  var finishing = List.filled(times.size, 0.0), under_way = List.filled(times.size, 0.0)
   for addition in additions {
     first = changes.count_by(addition.start) - 1
     last = changes.count_by(addition.end) - 1
     finishing[last] += addition.whole.liters
-    if first == last { stretches[first].charge.add(addition.whole, 1.0) }
+    if first == last { periods[first].charge.add(addition.whole, 1.0) }
     for at in first..last {
       // The difference of two values of `share_by` would lose its digits when the times are close.
       share = (times[at + 1] - times[at]) / (addition.end - addition.start)
-      stretches[at].flow.add(addition.whole, share)
-      stretches[at].liters += addition.whole.liters * addition.share_by(times[at])
+      periods[at].flow.add(addition.whole, share)
+      under_way[at] += addition.whole.liters * addition.share_by(times[at])
     }
   }
 
@@ -73,10 +77,10 @@ pub fn Timeline.new(dosing: Dosing) -> Timeline {
   var finished = 0.0
   for at, liters in finishing {
     finished += liters
-    stretches[at].liters = dosing.start_liters + (finished + stretches[at].liters)
+    periods[at].liters = dosing.start_liters + (finished + under_way[at])
   }
 
-  Timeline { changes, stretches }
+  Timeline { changes, periods }
 }
 
 // Returns the next time that an addition starts or ends, or infinity if there is none.
@@ -92,23 +96,32 @@ fn Timeline.last_change(self, seconds: F64) -> F64 {
   @changes.times[@changes.count_by(seconds) - 1]
 }
 
-fn Timeline.stretch_at(self, seconds: F64) -> read Stretch {
-  @stretches[@changes.count_by(seconds) - 1]
+// Returns how long a change comes after the one before it. The first is at time 0, so every later
+// one has a change before it.
+pub fn Timeline.gap_before(self, change: F64) -> F64 {
+  require change > 0.0
+
+  position = @changes.count_by(change) - 1
+  change - @changes.times[position - 1]
+}
+
+fn Timeline.period_at(self, seconds: F64) -> read Period {
+  @periods[@changes.count_by(seconds) - 1]
 }
 
 // Returns all that goes in at once, at just this time.
 pub fn Timeline.charge_at(self, seconds: F64) -> Portion {
-  if @last_change(seconds) == seconds { @stretch_at(seconds).charge } else { Portion {} }
+  if @last_change(seconds) == seconds { @period_at(seconds).charge } else { Portion {} }
 }
 
 // Returns all that flows in between two times, which have no change between them.
 pub fn Timeline.flow_between(self, from: F64, to: F64) -> Portion {
   var flow = Portion {}
-  flow.add(@stretch_at(from).flow, (to - from) / (@next_change(from) - @last_change(from)))
+  flow.add(@period_at(from).flow, (to - from) / (@next_change(from) - @last_change(from)))
   flow
 }
 
 // At the time of a charge, this is the volume after it.
 pub fn Timeline.liters_at(self, seconds: F64) -> F64 {
-  @stretch_at(seconds).liters + @flow_between(@last_change(seconds), seconds).liters
+  @period_at(seconds).liters + @flow_between(@last_change(seconds), seconds).liters
 }

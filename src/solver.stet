@@ -44,9 +44,9 @@ spec fn none_negative(concentrations: [F64]) -> Bool {
   every amount in concentrations { amount >= 0.0 }
 }
 
-// Steps end exactly on each sample time, each corner of the temperature program and each change in
-// the dosing. So nothing is interpolated, which could dip below zero, and no short pulse of heat or
-// of a reagent is stepped over.
+// The vessel pauses exactly on each sample time, each corner of the temperature program and each
+// change in the dosing. So nothing is interpolated, which could dip below zero, and no short pulse
+// of heat or of a reagent is stepped over. A stretch is the time from one pause to the next.
 pub fn run(batch: Batch, settings: Settings = Settings {}) -> Run {
   claim if succeeds { result.samples.size == batch.schedule.times.size }
   claim if succeeds {
@@ -124,16 +124,19 @@ pub fn run(batch: Batch, settings: Settings = Settings {}) -> Run {
   Run { samples, effort: vessel.effort }
 }
 
-// Starting again from the first step costs over 20 steps, which is too many for each line of a long
-// log. So where there are more changes than this, it's left out for those that come soon after
-// another. The step is then already short, and is checked like any other.
-const most_restarts = 1000
+// A dosing with more changes than this is a long log.
+const long_log_changes = 1000
 
+// A change comes soon after another if this many such gaps would be shorter than the batch.
+const gaps_per_batch = 1000.0
+
+// Starting again from the first step costs over 20 steps, which is too many for each line of a long
+// log. So there it's left out for a change that comes soon after another. The step is then already
+// short, and is checked like any other.
 fn is_in_log(timeline: Timeline, change: F64, schedule: Schedule) -> Bool {
-  changes = timeline.changes
-  gap = change - changes.times[changes.count_by(change) - 2]
-  changes.times.size > most_restarts
-    and gap * F64(most_restarts) < schedule.times[schedule.times.size - 1]
+  batch_seconds = schedule.times[schedule.times.size - 1]
+  timeline.changes.times.size > long_log_changes
+    and timeline.gap_before(change) * gaps_per_batch < batch_seconds
 }
 
 type Vessel {

@@ -1,5 +1,6 @@
 import random
 import ./arrhenius { RateConstant }
+import ./dosing { Addition }
 import ./helpers { conversion_of, draw_power, feeding, held, is_close, network_of, reaction }
 import ./network { Reaction }
 import ./temperature { Point }
@@ -220,6 +221,25 @@ test "a flow between two samples goes in whole, however brief it is" {
     (-1.0).exp() + 2.0 * (0.1 * start - 1.0).exp(),
   )
   expect (sample.concentrations[2] * sample.liters).is_near(3.0, 1e-12)
+}
+
+// Returns the timeline of a solvent that's charged this many times, a second apart.
+fn charges(count: Int) -> Timeline {
+  times = List.filled_by(count, at => F64(at))
+  Timeline(Dosing {
+    additions: times.map(time => Addition {
+      name: "test",
+      whole: Portion {},
+      start: time,
+      end: time,
+    }),
+  })
+}
+
+test "a change is in a log only if there are over 1,000, and it comes soon after another" {
+  expect is_in_log(charges(1001), 1.0, Schedule([1001.0]))
+  expect not is_in_log(charges(1000), 1.0, Schedule([1001.0]))
+  expect not is_in_log(charges(1001), 1.0, Schedule([1000.0]))
 }
 
 test "a fed reagent is used up as it comes, until what it reacts with runs out" {

@@ -3,7 +3,7 @@
 // Such a cycle keeps its full pace however little it holds. So what passes through it then hangs on
 // just when a species counts as gone, which a recipe can't settle.
 
-import ./dosing { Portion }
+import ./dosing { FeedRates }
 import ./kinetics { Change, Kinetics, last_trace }
 
 // This is in mol/L for what a cycle holds, and in mol/(L s) for what it's supplied.
@@ -19,13 +19,12 @@ pub fn has_idled_too_much(idled: F64, extent: F64) -> Bool {
   idled > max(harmless_share * extent, harmless_extent)
 }
 
-// Returns the reactions that are running on a cycle's starved species. `feed` is what flows into
-// each liter in a second.
+// Returns the reactions that are running on a cycle's starved species.
 pub fn idle_reactions(
   kinetics: Kinetics,
   concentrations: [F64],
   kelvin: F64,
-  feed: Portion,
+  feed: FeedRates,
 ) -> Set<Size> {
   var idle = Set<Size>()
   if kinetics.cyclic.all(species => concentrations[species] >= next_to_nothing) { return idle }
@@ -49,11 +48,11 @@ fn find_starved(
   kinetics: Kinetics,
   concentrations: [F64],
   rates: [F64],
-  feed: Portion,
+  feed: FeedRates,
 ) -> List<Bool> {
   var is_starved = List.filled_by(
     concentrations.size,
-    species => max(concentrations[species], feed.moles.get(species) else 0.0) < next_to_nothing,
+    species => max(concentrations[species], feed.for_species(species)) < next_to_nothing,
   )
 
   // `lacking` counts each reaction's starved reactants.

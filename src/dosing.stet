@@ -2,8 +2,14 @@
 
 import ./schedule { Schedule }
 
-// Some material. `moles` is by the position of each species in the network.
+// An amount of material. Here and below, a map is by the position of each species in the network.
 pub data Portion { liters: F64 = 0.0, moles: Map<Size, F64> = Map() }
+
+// What each liter of a vessel takes in, in L/L and mol/L.
+pub data Intake { liters: F64 = 0.0, moles: Map<Size, F64> = Map() }
+
+// How fast each species flows into each liter of a vessel, in mol/(L s).
+pub data FeedRates { by_species: Map<Size, F64> = Map() }
 
 // The times are in seconds from the start of the batch. A flow runs steadily from one to the other,
 // and a charge, which goes in at once, has the same time for both.
@@ -13,11 +19,27 @@ pub data Addition { name: Text, whole: Portion, start: F64, end: F64 } where sta
 pub data Dosing { start_liters: F64 = 1.0, additions: List<Addition> = [] }
 
 // Returns what each liter of a vessel gets from a share of this portion.
-pub fn Portion.per_liter(self, liters: F64, share: F64 = 1.0) -> Portion {
-  var part = Portion { liters: share * @liters / liters }
-  for species, moles in @moles { part.moles[species] = share * moles / liters }
-  part
+pub fn Portion.per_liter(self, liters: F64, share: F64 = 1.0) -> Intake {
+  var intake = Intake { liters: share * @liters / liters }
+  for species, moles in @moles { intake.moles[species] = share * moles / liters }
+  intake
 }
+
+// Returns the rates at which this portion feeds a vessel, if it flows in steadily over a time.
+pub fn Portion.feed_rates(self, liters: F64, seconds: F64) -> FeedRates {
+  one_second = @per_liter(liters, share: 1.0 / seconds)
+  FeedRates { by_species: one_second.moles }
+}
+
+// Returns the rates at which this intake feeds a vessel, if it flows in steadily over a time.
+pub fn Intake.feed_rates(self, seconds: F64) -> FeedRates {
+  share_per_second = 1.0 / seconds
+  var rates = FeedRates {}
+  for species, moles in @moles { rates.by_species[species] = share_per_second * moles }
+  rates
+}
+
+pub fn FeedRates.for_species(self, species: Size) -> F64 { @by_species.get(species) else 0.0 }
 
 fn Portion.add(edit self, other: Portion, share: F64) {
   @liters += share * other.liters

@@ -40,3 +40,11 @@ test "the volume has all that has gone in, with a charge at that very time" {
   expect [0.0, 3.0, 4.0, 5.0, 6.0, 9.0].map(seconds => timeline.liters_at(seconds))
     == [10.0, 11.0, 13.0, 16.0, 19.0, 23.0]
 }
+
+test "a portion is spread over a vessel's liters, and a flow over its seconds too" {
+  whole = portion(2.0, 16.0)
+  expect whole.per_liter(4.0, share: 0.5)
+    == Intake { liters: 0.25, moles: Map.of_pairs([(0, 2.0)]) }
+  rates = each(whole.feed_rates(4.0, 8.0), whole.per_liter(4.0).feed_rates(8.0))
+  expect rates.for_species(0) == 0.5 and rates.for_species(1) == 0.0
+}

@@ -2,7 +2,7 @@
 // See Hairer and Wanner, "Solving Ordinary Differential Equations II", sections IV.7 and VI.4.
 
 import ./cycle
-import ./dosing { Portion }
+import ./dosing { Intake }
 import ./kinetics { Kinetics, Partial, last_trace }
 import ./linear { Entry }
 import ./temperature { Ramp }
@@ -83,7 +83,7 @@ pub fn attempt(
   ramp: Ramp,
   seconds: F64,
   tolerance: Tolerance,
-  inflow: Portion = Portion {},
+  inflow: Intake = Intake {},
 ) -> Trial? {
   // A rate law has a corner where a reactant of order 0 runs out, which the error estimate can't
   // see. So a step keeps to the side that it starts on, and going past the corner is an error. The
@@ -110,9 +110,9 @@ fn State.tally_idling(
   start: State,
   ramp: Ramp,
   seconds: F64,
-  inflow: Portion,
+  inflow: Intake,
 ) {
-  feed = inflow.per_liter(1.0, share: 1.0 / seconds)
+  feed = inflow.feed_rates(seconds)
   at_start = cycle.idle_reactions(kinetics, start.concentrations, ramp.start_kelvin, feed)
   at_end = cycle.idle_reactions(kinetics, @concentrations, ramp.kelvin_after(seconds), feed)
   for reaction in at_start.intersection(at_end) {
@@ -133,7 +133,7 @@ fn take_step(
   ramp: Ramp,
   seconds: F64,
   tolerance: Tolerance,
-  inflow: Portion,
+  inflow: Intake,
 ) -> Trial? {
   derivatives = kinetics.derivatives(start.concentrations, ramp.start_kelvin)
   by_volume: List<F64>? = if inflow.liters > 0.0 {
@@ -278,7 +278,7 @@ type StageSystem {
   kinetics: read Kinetics,
   partials: [Partial],
   weight: F64,
-  inflow: read Portion,
+  inflow: read Intake,
   scarce: read Set<Size>,
   factors: linear.Factors,
 }
@@ -377,8 +377,8 @@ fn StageSystem.rations_are_settled(
   worst_ratio(moved, at => allowed[at]) <= 1.0
 }
 
-// Mixes a portion into each liter, with no time for anything to react.
-pub fn State.mixed_with(self, added: Portion) -> State {
+// Mixes an intake into each liter, with no time for anything to react.
+pub fn State.mixed_with(self, added: Intake) -> State {
   var mixed = copy self
   for species, moles in added.moles { mixed.concentrations[species] += moles }
   mixed.dilute(1.0 + added.liters)

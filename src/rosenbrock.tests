@@ -61,7 +61,7 @@ fn diluted_error_with(steps: Int) -> F64 {
   kinetics = Kinetics(network_of(["C", "C2"], [reaction([(2, 0)], [(1, 1)], 0.3)]))
   var state = pure
   for step in 0..steps {
-    inflow = Portion { liters: 1.0 / F64(steps + step) }
+    inflow = Intake { liters: 1.0 / F64(steps + step) }
     trial = attempt(kinetics, state, heating, 1.0 / F64(steps), Tolerance {}, inflow)
       else panic("unsolved")
     state = trial.state
@@ -78,7 +78,7 @@ test "halving the step divides the error by 16 during a dilution too" {
 
 test "the moles add up after a step with an inflow, however inaccurate it is" {
   kinetics = Kinetics(network_of(["C", "C2"], [reaction([(2, 0)], [(1, 1)], each(0.0, 1.0, 30.0))]))
-  inflow = Portion { liters: 3.0, moles: Map.of_pairs([(0, 2.0), (1, 0.5)]) }
+  inflow = Intake { liters: 3.0, moles: Map.of_pairs([(0, 2.0), (1, 0.5)]) }
   trial = attempt(kinetics, pure, heating, 1.0, Tolerance {}, inflow) else panic("unsolved")
   made = 4.0 * trial.state.extents[0]
   expect (4.0 * trial.state.concentrations[0]).is_near(1.0 + 2.0 - 2.0 * made, 1e-12)
@@ -88,7 +88,7 @@ test "the moles add up after a step with an inflow, however inaccurate it is" {
 test "a step may not more than double the volume, even if no concentration falls" {
   kinetics = Kinetics(network_of(["C", "C"], [reaction([(1, 0)], [(1, 1)], 0.0)]))
   liters = each(0.9, 1.1)
-  inflow = Portion { liters, moles: Map.of_pairs([(0, liters)]) }
+  inflow = Intake { liters, moles: Map.of_pairs([(0, liters)]) }
   trial = attempt(kinetics, pure, heating, 1.0, Tolerance {}, inflow) else panic("unsolved")
   expect (trial.error > 1.0) == (liters > 1.0)
 }

@@ -220,7 +220,7 @@ fn Vessel.advance(
 
     if @obstacle(settings) is some(found) {
       // A cycle that's idling can stall the solver too.
-      feed = flow.per_liter(@liters, share: 1.0 / length)
+      feed = flow.feed_rates(@liters, length)
       idle = cycle.idle_reactions(kinetics, @state.concentrations, ramp.kelvin_after(elapsed), feed)
       obstacle: Obstacle = if idle.is_empty() { found } else { :idle_cycle }
       fail Stuck { seconds: start + elapsed, obstacle }

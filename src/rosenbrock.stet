@@ -5,11 +5,7 @@ import ./cycle
 import ./dosing { Intake }
 import ./kinetics { Kinetics, Partial, last_trace }
 import ./linear { Entry }
-import ./temperature { Ramp }
-
-// All are in mol/L. An extent is how much has passed through a reaction, and is diluted like the
-// rest. `idled` has the part of each extent that went round a cycle on next to nothing.
-pub data State { concentrations: List<F64>, extents: List<F64>, idled: Map<Size, F64> = Map() }
+import ./state { State, Step }
 
 // The error that one step may add to each value.
 pub data Tolerance { relative: F64 = 1e-8, absolute: F64 = 1e-20 }
@@ -72,57 +68,26 @@ const settled_share = 0.01
 // A scarce reactant's diagonal is raised by this share, which is well above a pivot's rounding.
 const padding = 1e-12
 
-// Tries a step of the given length. Returns none if its equations can't be solved accurately.
+// Tries a step. Returns none if its equations can't be solved accurately.
 //
-// `inflow` runs steadily into each liter during the step. Until the step ends, amounts are kept per
+// Until the step ends, amounts are kept per
 // liter of the volume that it began with. Dilution then changes the rates and not the amounts, so
 // the moles add up however long the step is.
-pub fn attempt(
-  kinetics: Kinetics,
-  start: State,
-  ramp: Ramp,
-  seconds: F64,
-  tolerance: Tolerance,
-  inflow: Intake = Intake {},
-) -> Trial? {
+pub fn attempt(kinetics: Kinetics, start: State, step: Step, tolerance: Tolerance) -> Trial? {
   // A rate law has a corner where a reactant of order 0 runs out, which the error estimate can't
   // see. So a step keeps to the side that it starts on, and going past the corner is an error. The
   // margin stops a supply that just matches its use from changing sides with every rounding.
   corner = last_trace * (1.0 + 0.5 * tolerance.relative)
   scarce = kinetics.scarce_in(start.concentrations, corner)
   var trial = try if scarce.is_empty() {
-    take_step(kinetics, scarce, start, ramp, seconds, tolerance, inflow)
+    take_step(kinetics, scarce, start, step, tolerance)
   } else {
-    take_step(kinetics.rationed(scarce), scarce, start, ramp, seconds, tolerance, inflow)
+    take_step(kinetics.rationed(scarce), scarce, start, step, tolerance)
   }
 
-  if not kinetics.cyclic.is_empty() {
-    trial.state.tally_idling(kinetics, start, ramp, seconds, inflow)
-  }
+  if not kinetics.cyclic.is_empty() { trial.state.tally_idling(kinetics, start, step) }
 
   trial
-}
-
-// Counts what a step from `start` passed through the reactions that were idling at both its ends.
-fn State.tally_idling(
-  edit self,
-  kinetics: Kinetics,
-  start: State,
-  ramp: Ramp,
-  seconds: F64,
-  inflow: Intake,
-) {
-  feed = inflow.feed_rates(seconds)
-  at_start = cycle.idle_reactions(kinetics, start.concentrations, ramp.start_kelvin, feed)
-  at_end = cycle.idle_reactions(kinetics, @concentrations, ramp.kelvin_after(seconds), feed)
-  for reaction in at_start.intersection(at_end) {
-    passed = @extents[reaction] - start.extents[reaction] / (1.0 + inflow.liters)
-    @idled.get_or_insert(reaction, 0.0) += passed
-  }
-}
-
-pub fn State.has_idled_too_much(self) -> Bool {
-  @idled.any((reaction, part) => cycle.has_idled_too_much(part, @extents[reaction]))
 }
 
 // `kinetics` already rations the `scarce` species.
@@ -130,11 +95,10 @@ fn take_step(
   kinetics: Kinetics,
   scarce: Set<Size>,
   start: State,
-  ramp: Ramp,
-  seconds: F64,
+  step: Step,
   tolerance: Tolerance,
-  inflow: Intake,
 ) -> Trial? {
+  Step { seconds, ramp, inflow } = step
   derivatives = kinetics.derivatives(start.concentrations, ramp.start_kelvin)
   by_volume: List<F64>? = if inflow.liters > 0.0 {
     kinetics.by_volume(start.concentrations, ramp.start_kelvin)
@@ -155,10 +119,10 @@ fn take_step(
     factors: try kinetics.pattern.factor(matrix),
   }
 
-  allowance = Allowance { tolerance, noise: system.noise(start, ramp, seconds, tolerance) }
+  allowance = Allowance { tolerance, noise: system.noise(start, step, tolerance) }
   var increments = List<State>(), reached = copy start
   for stage in stages {
-    reached = start.plus(increments, stage.advance)
+    reached = advanced(start, increments, stage.advance)
     kelvin = ramp.kelvin_after(stage.time * seconds)
     rates = kinetics.diluted_rates(reached.concentrations, kelvin, 1.0 + stage.time * inflow.liters)
     warming = stage.drift * seconds * ramp.kelvin_per_second
@@ -179,15 +143,15 @@ fn take_step(
 
   // The last stage starts from the answer of order 3, so its increment is also the error estimate.
   last = increments[stages.size - 1]
-  var state = reached.plus([last], [1.0])
-  end_liters = 1.0 + inflow.liters
+  var state = advanced(reached, [last], [1.0])
+  end_liters = step.end_liters()
   state.dilute(end_liters)
 
   // The estimate is divided by the rates at the step's start, so it's too small by as much as they
   // fall during the step. More than one halving of a rate constant or a concentration is therefore
   // an error too, which is scaled below to go as the step's fourth power, like the estimate. So is
   // more than one doubling of the volume, since an inflow can hide that from the concentrations.
-  end_kelvin = ramp.kelvin_after(seconds)
+  end_kelvin = step.end_kelvin()
   halvings = max(
     max(kinetics.most_halvings(ramp.start_kelvin, end_kelvin), end_liters.log2()),
     allowance.most_halvings(start.concentrations, state.concentrations, kinetics.cyclic),
@@ -286,7 +250,7 @@ type StageSystem {
 // A reactant of order 0 is used at the same rate however little there is. So near zero it can be
 // the small difference of large amounts, whose rounding no shorter step would remove. This returns
 // how far that rounding can move each value in a step.
-fn StageSystem.noise(self, start: State, ramp: Ramp, seconds: F64, tolerance: Tolerance) -> State {
+fn StageSystem.noise(self, start: State, step: Step, tolerance: Tolerance) -> State {
   amounts = start.concentrations
   var noise = State {
     concentrations: List.filled(amounts.size, 0.0),
@@ -299,8 +263,8 @@ fn StageSystem.noise(self, start: State, ramp: Ramp, seconds: F64, tolerance: To
   }
 
   if stocked.is_empty() { return noise }
-  for reaction, rate in @kinetics.gross_rates(amounts, ramp.start_kelvin) {
-    rounding = rate_rounding * rate * seconds
+  for reaction, rate in @kinetics.gross_rates(amounts, step.ramp.start_kelvin) {
+    rounding = rate_rounding * rate * step.seconds
     changes = @kinetics.changes[reaction]
     is_felt = changes.any(
       change => stocked.has(change.species)
@@ -377,24 +341,8 @@ fn StageSystem.rations_are_settled(
   worst_ratio(moved, at => allowed[at]) <= 1.0
 }
 
-// Mixes an intake into each liter, with no time for anything to react.
-pub fn State.mixed_with(self, added: Intake) -> State {
-  var mixed = copy self
-  for species, moles in added.moles { mixed.concentrations[species] += moles }
-  mixed.dilute(1.0 + added.liters)
-  mixed
-}
-
-// Spreads what was in each liter over this many.
-fn State.dilute(edit self, liters: F64) {
-  if liters == 1.0 { return }
-  for edit amount in @concentrations { amount /= liters }
-  for edit extent in @extents { extent /= liters }
-  for _, edit part in @idled { part /= liters }
-}
-
-fn State.plus(self, increments: [State], weights: [F64]) -> State {
-  var sum = copy self
+fn advanced(start: State, increments: [State], weights: [F64]) -> State {
+  var sum = copy start
   for at, weight in weights {
     add_scaled(edit sum.concentrations, weight, increments[at].concentrations)
     add_scaled(edit sum.extents, weight, increments[at].extents)

@@ -1,9 +1,14 @@
 import ./arrhenius { RateConstant }
 import ./helpers { network_of, reaction }
+import ./temperature { Ramp }
 
 const pure = State { concentrations: [1.0, 0.0], extents: [0.0] }
 const heated = RateConstant { value: 0.3, reference_kelvin: 300.0, activation_energy: 4e4 }
 const heating = Ramp { start_kelvin: 300.0, kelvin_per_second: 20.0 }
+
+fn attempt_step(kinetics: Kinetics, start: State, step: Step) -> Trial? {
+  attempt(kinetics, start, step, Tolerance {})
+}
 
 // Runs 2 A -> B for a second of heating, and compares it with A = 1 / (1 + 2 * integral of k).
 fn error_with(steps: Int) -> F64 {
@@ -14,7 +19,8 @@ fn error_with(steps: Int) -> F64 {
   var state = pure
   for step in 0..steps {
     ramp = heating.rest_after(F64(step) / F64(steps))
-    trial = attempt(kinetics, state, ramp, 1.0 / F64(steps), Tolerance {}) else panic("unsolved")
+    trial =
+      attempt_step(kinetics, state, Step { seconds: 1.0 / F64(steps), ramp }) else panic("unsolved")
     state = trial.state
   }
 
@@ -34,7 +40,7 @@ test "halving the step divides the error by 16, even on a ramp" {
 
 test "a step a trillion times longer than a reaction lands on its equilibrium, and loses nothing" {
   kinetics = Kinetics(network_of(["C", "C"], [reaction([(1, 0)], [(1, 1)], 3.3e12, 1.1e12)]))
-  trial = attempt(kinetics, pure, heating, 0.7, Tolerance {}) else panic("unsolved")
+  trial = attempt_step(kinetics, pure, Step { seconds: 0.7, ramp: heating }) else panic("unsolved")
   [left, made] = trial.state.concentrations else panic("there are two species")
   expect (left - 0.25).abs() < 1e-10
   expect (left + made - 1.0).abs() < 1e-12
@@ -43,8 +49,10 @@ test "a step a trillion times longer than a reaction lands on its equilibrium, a
 
 test "the error estimate tells a long step from a short one" {
   kinetics = Kinetics(network_of(["C", "C"], [reaction([(1, 0)], [(1, 1)], 1.0)]))
-  expect attempt(kinetics, pure, heating, 1.0, Tolerance {}) is some(long) and long.error > 1.0
-  expect attempt(kinetics, pure, heating, 1e-3, Tolerance {}) is some(short) and short.error < 1.0
+  expect attempt_step(kinetics, pure, Step { seconds: 1.0, ramp: heating }) is some(long)
+    and long.error > 1.0
+  expect attempt_step(kinetics, pure, Step { seconds: 1e-3, ramp: heating }) is some(short)
+    and short.error < 1.0
 }
 
 test "an overdrawn reagent is left negative for the solver to see, however little there is" {
@@ -52,7 +60,7 @@ test "an overdrawn reagent is left negative for the solver to see, however littl
   reactions = [reaction([(1, 0)], [(1, 1)], 1.0), reaction([(1, 1), (1, 2)], [(1, 3)], 1e9 / scale)]
   kinetics = Kinetics(network_of(["H", "H", "N", "NH"], reactions))
   start = State { concentrations: [scale, 0.0, 0.5 * scale, 0.0], extents: [0.0, 0.0] }
-  trial = attempt(kinetics, start, heating, 1.0, Tolerance {}) else panic("unsolved")
+  trial = attempt_step(kinetics, start, Step { seconds: 1.0, ramp: heating }) else panic("unsolved")
   expect trial.state.concentrations[2] < -0.1 * scale
 }
 
@@ -62,7 +70,7 @@ fn diluted_error_with(steps: Int) -> F64 {
   var state = pure
   for step in 0..steps {
     inflow = Intake { liters: 1.0 / F64(steps + step) }
-    trial = attempt(kinetics, state, heating, 1.0 / F64(steps), Tolerance {}, inflow)
+    trial = attempt_step(kinetics, state, Step { seconds: 1.0 / F64(steps), ramp: heating, inflow })
       else panic("unsolved")
     state = trial.state
   }
@@ -79,7 +87,8 @@ test "halving the step divides the error by 16 during a dilution too" {
 test "the moles add up after a step with an inflow, however inaccurate it is" {
   kinetics = Kinetics(network_of(["C", "C2"], [reaction([(2, 0)], [(1, 1)], each(0.0, 1.0, 30.0))]))
   inflow = Intake { liters: 3.0, moles: Map.of_pairs([(0, 2.0), (1, 0.5)]) }
-  trial = attempt(kinetics, pure, heating, 1.0, Tolerance {}, inflow) else panic("unsolved")
+  trial = attempt_step(kinetics, pure, Step { seconds: 1.0, ramp: heating, inflow })
+    else panic("unsolved")
   made = 4.0 * trial.state.extents[0]
   expect (4.0 * trial.state.concentrations[0]).is_near(1.0 + 2.0 - 2.0 * made, 1e-12)
   expect (4.0 * trial.state.concentrations[1]).is_near(0.5 + made, 1e-12)
@@ -89,6 +98,7 @@ test "a step may not more than double the volume, even if no concentration falls
   kinetics = Kinetics(network_of(["C", "C"], [reaction([(1, 0)], [(1, 1)], 0.0)]))
   liters = each(0.9, 1.1)
   inflow = Intake { liters, moles: Map.of_pairs([(0, liters)]) }
-  trial = attempt(kinetics, pure, heating, 1.0, Tolerance {}, inflow) else panic("unsolved")
+  trial = attempt_step(kinetics, pure, Step { seconds: 1.0, ramp: heating, inflow })
+    else panic("unsolved")
   expect (trial.error > 1.0) == (liters > 1.0)
 }

@@ -4,8 +4,9 @@ import ./cycle
 import ./dosing { Dosing, Portion, Timeline, no_change_between }
 import ./kinetics { Kinetics }
 import ./network { Network }
-import ./rosenbrock { State, Tolerance, Trial }
+import ./rosenbrock { Tolerance, Trial }
 import ./schedule { Schedule }
+import ./state { State, Step }
 import ./temperature { Program, Ramp }
 
 pub data Batch {
@@ -189,13 +190,13 @@ fn Vessel.advance(
 
   // The step that's judged is as long as the one that was tried.
   claim before Vessel.accept_or_shrink(_, _, judged) {
-    last rosenbrock.attempt(_, _, _, tried, _, _) returned _ and identical(judged, tried)
+    last rosenbrock.attempt(_, _, tried, _) returned _ and identical(judged, tried.seconds)
   }
 
   // After a step is refused, the next try is shorter, and starts from the same state.
-  claim before rosenbrock.attempt(_, state, _, retry, _, _) {
+  claim before rosenbrock.attempt(_, state, retry, _) {
     if last Vessel.accept_or_shrink(vessel, _, refused) returned false {
-      retry < refused and identical(state, vessel.state)
+      retry.seconds < refused and identical(state, vessel.state)
     }
   }
 
@@ -227,18 +228,16 @@ fn Vessel.advance(
     }
 
     remaining = length - elapsed
-    step = min(@next_step, remaining)
-    inflow = flow.per_liter(@liters + elapsed / length * flow.liters, share: step / length)
-    trial = rosenbrock.attempt(
-      kinetics,
-      @state,
-      ramp.rest_after(elapsed),
-      step,
-      settings.tolerance,
-      inflow,
-    )
-    if @accept_or_shrink(trial, step) {
-      elapsed = if step == remaining { length } else { elapsed + step }
+    seconds = min(@next_step, remaining)
+    step = Step {
+      seconds,
+      ramp: ramp.rest_after(elapsed),
+      inflow: flow.per_liter(@liters + elapsed / length * flow.liters, share: seconds / length),
+    }
+
+    trial = rosenbrock.attempt(kinetics, @state, step, settings.tolerance)
+    if @accept_or_shrink(trial, seconds) {
+      elapsed = if seconds == remaining { length } else { elapsed + seconds }
     }
   }
 

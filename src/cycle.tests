@@ -190,3 +190,15 @@ test "a cycle of traces passes on what a real amount supplies to it" {
   left = samples_at(cycle.text + lines, Tolerance {})[2].concentrations[0]
   expect left.is_near((-cycle.k * 7200.0).exp(), 1e-7)
 }
+
+test "a moment of idling stays a harmless share, however the batch is diluted afterward" {
+  var rng = random.new(0)
+  cycle = draw_cycle(edit rng)
+  lines = """
+    add trace: 0 L at 0 s; c0 1e-25 mol
+    add cat: 0 L at 100 us; c0 1e-3 mol
+    add thin: 999 L {each("at 1 h", "from 1 h to 2 h")}
+    """
+  left = 1000.0 * samples_at(cycle.text + lines, Tolerance {})[2].concentrations[0]
+  expect left.is_near((-cycle.k * 7200.0).exp(), 1e-7)
+}

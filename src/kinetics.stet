@@ -1,7 +1,6 @@
 // Rate laws and their exact derivatives, built from a network's reaction list.
 // Concentrations are in mol/L, and rates in mol/(L s).
 
-import graph
 import ./arrhenius { RateConstant }
 import ./linear { Pattern }
 import ./network { Network, Reaction, Term }
@@ -28,8 +27,7 @@ pub type Kinetics {
   directions: List<Direction>,
   pub readonly changes: List<List<Change>>,  // by reaction
   pub readonly needs: List<Need>,
-  pub readonly cyclic: Set<Size>,  // the species on a cycle of reactions that use them at order 0
-  pub readonly pattern: Pattern,   // where the Jacobian can be nonzero
+  pub readonly pattern: Pattern,  // where the Jacobian can be nonzero
 }
 
 // The derivative of a reaction's rate by a concentration. Entries for the same pair add up.
@@ -84,29 +82,7 @@ pub fn Kinetics.new(network: Network) -> Kinetics {
     for change in changes[need.reaction] { places.push((change.species, need.species)) }
   }
 
-  Kinetics {
-    directions,
-    changes,
-    needs,
-    cyclic: cyclic_species(needs, changes),
-    pattern: Pattern(network.species.size, places),
-  }
-}
-
-fn cyclic_species(needs: [Need], changes: [List<Change>]) -> Set<Size> {
-  var links = List<(Size, Size)>()
-  for need in needs {
-    for change in changes[need.reaction] {
-      if change.moles > 0.0 { links.push((need.species, change.species)) }
-    }
-  }
-
-  var cyclic = Set<Size>()
-  for group in graph.strongly_connected_components(needs.map(need => need.species), links) {
-    if group.size > 1 { cyclic.extend(group) }
-  }
-
-  cyclic
+  Kinetics { directions, changes, needs, pattern: Pattern(network.species.size, places) }
 }
 
 // Returns the reactants of order 0 that are at or below a concentration.

@@ -1,7 +1,7 @@
 // One step of RODAS4, an L-stable Rosenbrock method of order 4 with an error estimate of order 3.
 // See Hairer and Wanner, "Solving Ordinary Differential Equations II", sections IV.7 and VI.4.
 
-import ./cycle
+import ./cycle { Cycles }
 import ./dosing { Intake }
 import ./kinetics { Kinetics, Partial, last_trace }
 import ./linear { Entry }
@@ -73,27 +73,30 @@ const padding = 1e-12
 // Until the step ends, amounts are kept per
 // liter of the volume that it began with. Dilution then changes the rates and not the amounts, so
 // the moles add up however long the step is.
-pub fn attempt(kinetics: Kinetics, start: State, step: Step, tolerance: Tolerance) -> Trial? {
+pub fn attempt(
+  kinetics: Kinetics,
+  cycles: Cycles,
+  start: State,
+  step: Step,
+  tolerance: Tolerance,
+) -> Trial? {
   // A rate law has a corner where a reactant of order 0 runs out, which the error estimate can't
   // see. So a step keeps to the side that it starts on, and going past the corner is an error. The
   // margin stops a supply that just matches its use from changing sides with every rounding.
   corner = last_trace * (1.0 + 0.5 * tolerance.relative)
   scarce = kinetics.scarce_in(start.concentrations, corner)
-  var trial = try if scarce.is_empty() {
-    take_step(kinetics, scarce, start, step, tolerance)
+  if scarce.is_empty() {
+    take_step(kinetics, scarce, cycles, start, step, tolerance)
   } else {
-    take_step(kinetics.rationed(scarce), scarce, start, step, tolerance)
+    take_step(kinetics.rationed(scarce), scarce, cycles, start, step, tolerance)
   }
-
-  if not kinetics.cyclic.is_empty() { trial.state.tally_idling(kinetics, start, step) }
-
-  trial
 }
 
 // `kinetics` already rations the `scarce` species.
 fn take_step(
   kinetics: Kinetics,
   scarce: Set<Size>,
+  cycles: Cycles,
   start: State,
   step: Step,
   tolerance: Tolerance,
@@ -154,7 +157,7 @@ fn take_step(
   end_kelvin = step.end_kelvin()
   halvings = max(
     max(kinetics.most_halvings(ramp.start_kelvin, end_kelvin), end_liters.log2()),
-    allowance.most_halvings(start.concentrations, state.concentrations, kinetics.cyclic),
+    allowance.most_halvings(start.concentrations, state.concentrations, cycles),
   )
 
   // Below 2e-308 a float loses its digits, until even its sign is noise that no retry would cure.
@@ -369,14 +372,11 @@ fn Allowance.concentration_error(self, errors: [F64], first: [F64], second: [F64
   worst_ratio(errors, at => @for_species(at, max(first[at].abs(), second[at].abs())))
 }
 
-// Returns the most times that any concentration halves, leaving out what's too small to matter. A
-// cycle's species matter until they're next to nothing, whatever the tolerance is.
-fn Allowance.most_halvings(self, before: [F64], after: [F64], cyclic: Set<Size>) -> F64 {
+// Returns the most times that any concentration halves, leaving out what's too small to matter.
+fn Allowance.most_halvings(self, before: [F64], after: [F64], cycles: Cycles) -> F64 {
   var steepest = 1.0
   for at, amount in before {
-    var least = @tolerance.absolute
-    if cyclic.has(at) { least = min(least, cycle.next_to_nothing) }
-    least += @noise.concentrations[at]
+    least = cycles.least_that_matters(at, @tolerance.absolute) + @noise.concentrations[at]
     steepest = max(steepest, (amount + least) / (after[at].abs() + least))
   }
 

@@ -7,7 +7,7 @@ const heated = RateConstant { value: 0.3, reference_kelvin: 300.0, activation_en
 const heating = Ramp { start_kelvin: 300.0, kelvin_per_second: 20.0 }
 
 fn attempt_step(kinetics: Kinetics, start: State, step: Step) -> Trial? {
-  attempt(kinetics, start, step, Tolerance {})
+  attempt(kinetics, Cycles(kinetics), start, step, Tolerance {})
 }
 
 // Runs 2 A -> B for a second of heating, and compares it with A = 1 / (1 + 2 * integral of k).

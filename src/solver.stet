@@ -1,7 +1,7 @@
 // Runs a batch: chooses each step's size, retries the steps that won't do, and takes the samples.
 
-import ./cycle
-import ./dosing { Dosing, Portion, Timeline, no_change_between }
+import ./cycle { Cycles }
+import ./dosing { Dosing, FeedRates, Portion, Timeline, no_change_between }
 import ./kinetics { Kinetics }
 import ./network { Network }
 import ./rosenbrock { Tolerance, Trial }
@@ -87,6 +87,7 @@ pub fn run(batch: Batch, settings: Settings = Settings {}) -> Run {
   extents = List.filled(batch.network.reactions.size, 0.0)
   var vessel = Vessel {
     state: State { concentrations: batch.initial, extents },
+    cycles: Cycles(kinetics),
     liters: batch.dosing.start_liters,
   }
 
@@ -117,8 +118,7 @@ pub fn run(batch: Batch, settings: Settings = Settings {}) -> Run {
     samples.push(vessel.sample(batch.program))
   }
 
-  // This waits until the end, since idling is all that a cycle has done when it starts to fill.
-  if vessel.state.has_idled_too_much() {
+  if vessel.cycles.has_idled_too_much(vessel.state) {
     fail Stuck { seconds: vessel.seconds, obstacle: :idle_cycle }
   }
 
@@ -142,6 +142,7 @@ fn is_in_log(timeline: Timeline, change: F64, schedule: Schedule) -> Bool {
 
 type Vessel {
   state: State,
+  cycles: Cycles,
   liters: F64,
   seconds: F64 = 0.0,
   next_step: F64 = first_step,
@@ -168,12 +169,14 @@ fn Vessel.charge(edit self, timeline: Timeline) {
 
 // `liters` is the volume afterward.
 fn Vessel.mix(edit self, portion: Portion, liters: F64) {
-  mixed = @state.mixed_with(portion.per_liter(@liters))
+  intake = portion.per_liter(@liters)
+  mixed = @state.mixed_with(intake)
   if not mixed.concentrations.all(amount => amount >= 0.0 and (amount * liters).is_finite()) {
     fail Stuck { seconds: @seconds, obstacle: :overflow }
   }
 
   @state = mixed
+  @cycles.dilute(1.0 + intake.liters)
   @liters = liters
 }
 
@@ -188,15 +191,17 @@ fn Vessel.advance(
 ) {
   claim if succeeds { identical(@seconds, end) }
 
-  // The step that's judged is as long as the one that was tried.
-  claim before Vessel.accept_or_shrink(_, _, judged) {
-    last rosenbrock.attempt(_, _, tried, _) returned _ and identical(judged, tried.seconds)
+  // The step that's judged is the one that was tried.
+  claim before Vessel.accept_or_shrink(_, _, _, judged) {
+    last rosenbrock.attempt(_, _, _, tried, _) returned _ and identical(judged, tried)
   }
 
   // After a step is refused, the next try is shorter, and starts from the same state.
-  claim before rosenbrock.attempt(_, state, retry, _) {
-    if last Vessel.accept_or_shrink(vessel, _, refused) returned false {
-      retry.seconds < refused and identical(state, vessel.state)
+  claim before rosenbrock.attempt(_, cycles, state, retry, _) {
+    if last Vessel.accept_or_shrink(vessel, _, _, refused) returned false {
+      retry.seconds < refused.seconds
+        and identical(state, vessel.state)
+        and identical(cycles, vessel.cycles)
     }
   }
 
@@ -214,17 +219,11 @@ fn Vessel.advance(
   }
 
   var elapsed = 0.0
-  while elapsed < length {
-    invariant if last Vessel.accept_or_shrink(vessel, _, refused) returned false {
-      (@next_step < refused or @next_step == 0.0) and identical(@state, vessel.state)
-    }
-
-    if @obstacle(settings) is some(found) {
-      // A cycle that's idling can stall the solver too.
-      feed = flow.feed_rates(@liters, length)
-      idle = cycle.idle_reactions(kinetics, @state.concentrations, ramp.kelvin_after(elapsed), feed)
-      obstacle: Obstacle = if idle.is_empty() { found } else { :idle_cycle }
-      fail Stuck { seconds: start + elapsed, obstacle }
+  while elapsed < length and not @has_stalled(settings) {
+    invariant if last Vessel.accept_or_shrink(vessel, _, _, refused) returned false {
+      (@next_step < refused.seconds or @next_step == 0.0)
+        and identical(@state, vessel.state)
+        and identical(@cycles, vessel.cycles)
     }
 
     remaining = length - elapsed
@@ -235,60 +234,87 @@ fn Vessel.advance(
       inflow: flow.per_liter(@liters + elapsed / length * flow.liters, share: seconds / length),
     }
 
-    trial = rosenbrock.attempt(kinetics, @state, step, settings.tolerance)
-    if @accept_or_shrink(trial, seconds) {
+    trial = rosenbrock.attempt(kinetics, @cycles, @state, step, settings.tolerance)
+    if @accept_or_shrink(kinetics, trial, step) {
       elapsed = if seconds == remaining { length } else { elapsed + seconds }
     }
+  }
+
+  if elapsed < length {
+    feed = flow.feed_rates(@liters, length)
+    obstacle = @cause_of_stall(kinetics, ramp.kelvin_after(elapsed), feed, settings)
+    fail Stuck { seconds: start + elapsed, obstacle }
   }
 
   @seconds = end
   @liters += flow.liters
 }
 
-fn Vessel.obstacle(self, settings: Settings) -> Obstacle? {
-  tried = @effort.accepted + @effort.negative + @effort.inaccurate
-  if tried >= settings.max_steps { return :out_of_steps }
-  if @next_step < least_step { return :step_vanished }
-  none
+fn Vessel.has_stalled(self, settings: Settings) -> Bool {
+  @is_out_of_steps(settings) or @next_step < least_step
+}
+
+fn Vessel.is_out_of_steps(self, settings: Settings) -> Bool {
+  @effort.accepted + @effort.negative + @effort.inaccurate >= settings.max_steps
+}
+
+fn Vessel.cause_of_stall(
+  self,
+  kinetics: Kinetics,
+  kelvin: F64,
+  feed: FeedRates,
+  settings: Settings,
+) -> Obstacle {
+  if @cycles.is_idling(kinetics, @state, kelvin, feed) { return :idle_cycle }
+  if @is_out_of_steps(settings) { :out_of_steps } else { :step_vanished }
 }
 
 // Moves on to the end of a trial step if it's good, and returns whether it was. Either way, it
 // chooses the size of the next one.
-fn Vessel.accept_or_shrink(edit self, take attempted: Trial?, step: F64) -> Bool {
+fn Vessel.accept_or_shrink(
+  edit self,
+  kinetics: Kinetics,
+  take attempted: Trial?,
+  step: Step,
+) -> Bool {
   claim if old attempted is some(tried) and not none_negative(tried.state.concentrations) {
     not result
   }
 
-  claim if not result { identical(@state, old @state) }
   claim if not result {
-    if step >= least_step { 0.0 < @next_step < step } else { @next_step == 0.0 }
+    identical(@state, old @state) and identical(@cycles, old @cycles)
+  }
+
+  claim if not result {
+    if step.seconds >= least_step { 0.0 < @next_step < step.seconds } else { @next_step == 0.0 }
   }
 
   // Only a step that was already next to nothing can shrink so far that the solver gives up.
-  claim if not result and step >= 1e-299 { @next_step >= least_step }
+  claim if not result and step.seconds >= 1e-299 { @next_step >= least_step }
 
   trial = attempted else {
     @effort.inaccurate += 1
-    @next_step = halve(step, 2)
+    @next_step = halve(step.seconds, 2)
     return false
   }
 
   if not trial.state.concentrations.all(amount => amount >= 0.0) {
     @effort.negative += 1
-    @next_step = halve(step, 2)
+    @next_step = halve(step.seconds, 2)
     return false
   }
 
   if trial.error > 1.0 {
     @effort.inaccurate += 1
-    @next_step = if trial.error < 10.0 { halve(step, 1) } else { halve(step, 2) }
+    @next_step = if trial.error < 10.0 { halve(step.seconds, 1) } else { halve(step.seconds, 2) }
     return false
   }
 
   // The error goes as the step's fourth power. A step that was cut short to land on a sample says
   // nothing against the size that was planned.
-  proposed = step * min(0.9 / trial.error.sqrt().sqrt(), 5.0)
-  @next_step = if step < @next_step { max(proposed, @next_step) } else { proposed }
+  proposed = step.seconds * min(0.9 / trial.error.sqrt().sqrt(), 5.0)
+  @next_step = if step.seconds < @next_step { max(proposed, @next_step) } else { proposed }
+  @cycles.record(kinetics, step, @state, trial.state)
   @state = trial.state
   @effort.accepted += 1
   true

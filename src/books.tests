@@ -5,8 +5,8 @@ import random
 import ./drawn_batch { draw_fed_batch, recipe_text, with_orders }
 import ./plain_model { PlainBatch }
 import ./recipe
-import ./rosenbrock { Tolerance }
 import ./solver
+import ./tolerance { Tolerance }
 
 // Some of these are as close as a recipe's times can be, and one is after the batch ends.
 const close_times = [0.0, 1e-250, 1e-9, 7.0, 7.0000000000001, 7.001, 33.0, 60.0, 90.0]

@@ -3,8 +3,8 @@ import server/scenarios { run_command }
 import ./helpers { conversion_of, draw_power, feeding, held, is_close, network_of, samples_at }
 import ./main { expect_report, with_tool }
 import ./network { Reaction, Term }
-import ./rosenbrock { Tolerance }
 import ./solver { Batch, Settings, Stuck, run }
+import ./tolerance { Tolerance }
 
 test "a catalyst that dies in a cycle of order 0 gives no results" with scenarios {
   input = """

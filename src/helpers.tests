@@ -6,10 +6,10 @@ import ./dosing { Addition, Dosing, Portion }
 import ./formula
 import ./network { Network, Reaction, Species, Term }
 import ./recipe
-import ./rosenbrock { Tolerance }
 import ./schedule { Schedule }
 import ./solver { Batch }
 import ./temperature { Program }
+import ./tolerance { Tolerance }
 
 // Returns a network in which each species is named by its formula.
 pub fn network_of(formulas: [Str], reactions: [Reaction] = []) -> Network {

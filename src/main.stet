@@ -7,8 +7,8 @@ import io
 import system
 import ./recipe { Refusal }
 import ./report { Report }
-import ./rosenbrock { Tolerance }
 import ./solver { Settings, Stuck }
+import ./tolerance { Tolerance }
 
 const defaults = Settings {}
 

@@ -1,6 +1,6 @@
 import ./recipe
-import ./rosenbrock { Tolerance }
 import ./solver
+import ./tolerance { Tolerance }
 
 fn report_of(text: Str) -> Report {
   parsed = recipe.parse(text, 100_000)

@@ -6,12 +6,13 @@ import ./dosing { Intake }
 import ./kinetics { Kinetics, Partial, last_trace }
 import ./linear { Entry }
 import ./state { State, Step }
-
-// The error that one step may add to each value.
-pub data Tolerance { relative: F64 = 1e-8, absolute: F64 = 1e-20 }
+import ./tolerance { Allowance, Noise, Tolerance, negligible_share, rate_rounding, worst_ratio }
 
 // The end of a step. `error` is the largest estimated error, as a multiple of the tolerance.
 pub data Trial { state: State, error: F64 }
+
+// What one stage adds to a state, in mol/L. It's u(i) in the book.
+data Increment { concentrations: List<F64>, extents: List<F64> }
 
 // In the book's letters, these are alpha(i), gamma(i), a(i, j) and c(i, j).
 data Stage { time: F64, drift: F64, advance: List<F64>, carry: List<F64> }
@@ -61,9 +62,6 @@ const twist = [
 ]
 
 const max_refinements = 8
-
-// A stage is solved once a refinement moves it by less than this share of the tolerance.
-const settled_share = 0.01
 
 // A scarce reactant's diagonal is raised by this share, which is well above a pivot's rounding.
 const padding = 1e-12
@@ -123,7 +121,7 @@ fn take_step(
   }
 
   allowance = Allowance { tolerance, noise: system.noise(start, step, tolerance) }
-  var increments = List<State>(), reached = copy start
+  var increments = List<Increment>(), reached = copy start
   for stage in stages {
     reached = advanced(start, increments, stage.advance)
     kelvin = ramp.kelvin_after(stage.time * seconds)
@@ -179,7 +177,7 @@ fn take_step(
     final = state.concentrations[need.species]
     (lowest, highest) = path_bounds(first, final, increments, need.species, inflow.liters)
     error = if scarce.has(need.species) {
-      tolerance.excess_error(highest, turnover[need.reaction])
+      excess_error(highest, turnover[need.reaction], tolerance)
     } else {
       max(-lowest, 0.0) / allowance.for_species(need.species, max(first, final.abs()))
     }
@@ -195,7 +193,7 @@ fn take_step(
 fn path_bounds(
   first: F64,
   final: F64,
-  increments: [State],
+  increments: [Increment],
   species: Size,
   added_liters: F64,
 ) -> (F64, F64) {
@@ -253,9 +251,9 @@ type StageSystem {
 // A reactant of order 0 is used at the same rate however little there is. So near zero it can be
 // the small difference of large amounts, whose rounding no shorter step would remove. This returns
 // how far that rounding can move each value in a step.
-fn StageSystem.noise(self, start: State, step: Step, tolerance: Tolerance) -> State {
+fn StageSystem.noise(self, start: State, step: Step, tolerance: Tolerance) -> Noise {
   amounts = start.concentrations
-  var noise = State {
+  var noise = Noise {
     concentrations: List.filled(amounts.size, 0.0),
     extents: List.filled(start.extents.size, 0.0),
   }
@@ -271,7 +269,7 @@ fn StageSystem.noise(self, start: State, step: Step, tolerance: Tolerance) -> St
     changes = @kinetics.changes[reaction]
     is_felt = changes.any(
       change => stocked.has(change.species)
-        and rounding > settled_share * tolerance.relative * amounts[change.species]
+        and rounding > negligible_share * tolerance.relative * amounts[change.species]
     )
     if not is_felt { continue }
 
@@ -296,7 +294,7 @@ fn StageSystem.solve(
   inflow_share: F64,
   start: [F64],
   allowance: Allowance,
-) -> State? {
+) -> Increment? {
   var concentrations = List.filled(start.size, 0.0), extents = explicit
   for refinements in 0..=max_refinements {
     var fed = List.filled(start.size, 0.0)
@@ -312,9 +310,9 @@ fn StageSystem.solve(
     }
 
     if refinements > 0
-        and allowance.concentration_error(correction, start, concentrations) <= settled_share
+        and allowance.concentration_error(correction, start, concentrations) <= negligible_share
         and @rations_are_settled(correction, start, concentrations, allowance.tolerance) {
-      return State { concentrations, extents }
+      return Increment { concentrations, extents }
     }
   }
 
@@ -333,7 +331,7 @@ fn StageSystem.rations_are_settled(
 ) -> Bool {
   if @scarce.is_empty() { return true }
   var moved = List.filled(@kinetics.changes.size, 0.0)
-  var allowed = List.filled(moved.size, settled_share * tolerance.absolute / padding)
+  var allowed = List.filled(moved.size, negligible_share * tolerance.absolute / padding)
   for Partial { reaction, species, value } in @partials {
     if not @scarce.has(species) { continue }
     amount = max(start[species], increments[species].abs())
@@ -344,7 +342,7 @@ fn StageSystem.rations_are_settled(
   worst_ratio(moved, at => allowed[at]) <= 1.0
 }
 
-fn advanced(start: State, increments: [State], weights: [F64]) -> State {
+fn advanced(start: State, increments: [Increment], weights: [F64]) -> State {
   var sum = copy start
   for at, weight in weights {
     add_scaled(edit sum.concentrations, weight, increments[at].concentrations)
@@ -360,56 +358,8 @@ fn add_scaled(edit totals: [F64], scale: F64, values: [F64]) {
   for at, value in values { totals[at] += scale * value }
 }
 
-// The error that one step may add to each value, which can't be less than the noise in it.
-type Allowance { tolerance: Tolerance, noise: State }
-
-fn Allowance.for_species(self, species: Size, amount: F64) -> F64 {
-  @tolerance.absolute + @noise.concentrations[species] + @tolerance.relative * amount
-}
-
-// Returns the worst of the errors, each measured against the larger of two amounts of its species.
-fn Allowance.concentration_error(self, errors: [F64], first: [F64], second: [F64]) -> F64 {
-  worst_ratio(errors, at => @for_species(at, max(first[at].abs(), second[at].abs())))
-}
-
-// Returns the most times that any concentration halves, leaving out what's too small to matter.
-fn Allowance.most_halvings(self, before: [F64], after: [F64], cycles: Cycles) -> F64 {
-  var steepest = 1.0
-  for at, amount in before {
-    least = cycles.least_that_matters(at, @tolerance.absolute) + @noise.concentrations[at]
-    steepest = max(steepest, (amount + least) / (after[at].abs() + least))
-  }
-
-  steepest.log2()
-}
-
-// A net rate is the difference of two rates, and no step size removes their rounding.
-const rate_rounding = 1e-13
-
-// `turnover` is what went through each reaction during the step, counting both directions.
-fn Allowance.extent_error(self, errors: [F64], extents: [F64], turnover: [F64]) -> F64 {
-  worst_ratio(
-    errors,
-    at => @tolerance.absolute
-      + @tolerance.relative * extents[at].abs()
-      + rate_rounding * turnover[at]
-      + @noise.extents[at],
-  )
-}
-
 // Above its last trace, a rationed reactant drives a reaction faster than its rate law allows.
-fn Tolerance.excess_error(self, highest: F64, turnover: F64) -> F64 {
+fn excess_error(highest: F64, turnover: F64, tolerance: Tolerance) -> F64 {
   if highest <= last_trace { return 0.0 }
-  turnover * (1.0 - last_trace / highest) / (@absolute + @relative * turnover)
-}
-
-fn worst_ratio(errors: [F64], allowance: fn(Size) -> F64) -> F64 {
-  var worst = 0.0
-  for at, error in errors {
-    allowed = allowance(at)
-    if not (error.is_finite() and allowed.is_finite()) { return F64.infinity() }
-    worst = max(worst, error.abs() / allowed)
-  }
-
-  worst
+  turnover * (1.0 - last_trace / highest) / (tolerance.absolute + tolerance.relative * turnover)
 }

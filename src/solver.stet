@@ -4,10 +4,11 @@ import ./cycle { Cycles }
 import ./dosing { Dosing, FeedRates, Portion, Timeline, no_change_between }
 import ./kinetics { Kinetics }
 import ./network { Network }
-import ./rosenbrock { Tolerance, Trial }
+import ./rosenbrock { Trial }
 import ./schedule { Schedule }
 import ./state { State, Step }
 import ./temperature { Program, Ramp }
+import ./tolerance { Tolerance }
 
 pub data Batch {
   network: Network,

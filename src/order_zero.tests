@@ -9,7 +9,6 @@ import ./plain_model { Rate }
 import ./recipe
 import ./solver { Batch, Settings, run }
 import ./temperature { Point, Program }
-import ./tolerance { Tolerance }
 
 test "a reaction of order 0 keeps its pace to the end of its reactant, and then stops" {
   k = each(1e-6, 1.0, 1e12)

@@ -2,17 +2,17 @@
 // See Hairer and Wanner, "Solving Ordinary Differential Equations II", sections IV.7 and VI.4.
 
 import ./cycle { Cycles }
-import ./dosing { Intake }
-import ./kinetics { Kinetics, Partial, last_trace }
+import ./kinetics { Derivatives, Kinetics }
 import ./linear { Entry }
+import ./order_zero
 import ./state { State, Step }
-import ./tolerance { Allowance, Noise, Tolerance, negligible_share, rate_rounding, worst_ratio }
+import ./tolerance { Allowance, Tolerance, negligible_share }
 
 // The end of a step. `error` is the largest estimated error, as a multiple of the tolerance.
 pub data Trial { state: State, error: F64 }
 
 // What one stage adds to a state, in mol/L. It's u(i) in the book.
-data Increment { concentrations: List<F64>, extents: List<F64> }
+pub data Increment { concentrations: List<F64>, extents: List<F64> }
 
 // In the book's letters, these are alpha(i), gamma(i), a(i, j) and c(i, j).
 data Stage { time: F64, drift: F64, advance: List<F64>, carry: List<F64> }
@@ -51,20 +51,16 @@ const stages: List<Stage> = [
   },
 ]
 
-// Weights on the increments for the two other coefficients of the cubic that follows a step from
-// its start to its end, which the book calls dense output.
-const bend = [
+// The weights on the increments that give a Curve.
+const bend_weights = [
   10.12623508344586, -7.487995877610167, -34.80091861555747, -7.992771707568823, 1.025137723295662,
 ]
 
-const twist = [
+const twist_weights = [
   -0.6762803392801253, 6.087714651680015, 16.43084320892478, 24.76722511418386, -6.594389125716872,
 ]
 
 const max_refinements = 8
-
-// A scarce reactant's diagonal is raised by this share, which is well above a pivot's rounding.
-const padding = 1e-12
 
 // Tries a step. Returns none if its equations can't be solved accurately.
 //
@@ -78,11 +74,7 @@ pub fn attempt(
   step: Step,
   tolerance: Tolerance,
 ) -> Trial? {
-  // A rate law has a corner where a reactant of order 0 runs out, which the error estimate can't
-  // see. So a step keeps to the side that it starts on, and going past the corner is an error. The
-  // margin stops a supply that just matches its use from changing sides with every rounding.
-  corner = last_trace * (1.0 + 0.5 * tolerance.relative)
-  scarce = kinetics.scarce_in(start.concentrations, corner)
+  scarce = order_zero.find_scarce(kinetics, start, tolerance)
   if scarce.is_empty() {
     take_step(kinetics, scarce, cycles, start, step, tolerance)
   } else {
@@ -107,20 +99,13 @@ fn take_step(
     none
   }
 
-  weight = gamma * seconds
-  var matrix =
-    step_matrix(kinetics, derivatives.by_concentration, weight, start.concentrations.size)
-  for species in scarce { pad_diagonal(edit matrix[species], species) }
-  system = StageSystem {
-    kinetics,
-    partials: derivatives.by_concentration,
-    weight,
-    inflow,
-    scarce,
-    factors: try kinetics.pattern.factor(matrix),
-  }
+  var matrix = step_matrix(kinetics, derivatives, start, step)
+  order_zero.pad_diagonals(edit matrix, scarce)
+  factors = try kinetics.pattern.factor(matrix)
+  system = StageSystem { kinetics, derivatives, start, step, factors }
+  weight = system.weight()
 
-  allowance = Allowance { tolerance, noise: system.noise(start, step, tolerance) }
+  allowance = Allowance { tolerance, noise: order_zero.noise(system, scarce, tolerance) }
   var increments = List<Increment>(), reached = copy start
   for stage in stages {
     reached = advanced(start, increments, stage.advance)
@@ -139,7 +124,10 @@ fn take_step(
     }
 
     // For whatever has a steady rate, a stage's equations give `drift` times the step's total.
-    increments.push(try system.solve(explicit, stage.drift, start.concentrations, allowance))
+    increments.push(try system.solve(explicit, stage.drift, (correction, increment) => {
+      allowance.concentration_error(correction, start.concentrations, increment) <= negligible_share
+        and order_zero.rations_are_settled(system, scarce, correction, increment, tolerance)
+    }))
   }
 
   // The last stage starts from the answer of order 3, so its increment is also the error estimate.
@@ -170,55 +158,24 @@ fn take_step(
     allowance.extent_error(last.extents, state.extents, turnover),
   )
 
-  // A long step could pass a corner and come back, so the whole of its path is checked.
-  var overrun = 0.0
-  for need in kinetics.needs {
-    first = start.concentrations[need.species]
-    final = state.concentrations[need.species]
-    (lowest, highest) = path_bounds(first, final, increments, need.species, inflow.liters)
-    error = if scarce.has(need.species) {
-      excess_error(highest, turnover[need.reaction], tolerance)
-    } else {
-      max(-lowest, 0.0) / allowance.for_species(need.species, max(first, final.abs()))
-    }
-
-    overrun = max(overrun, error)
-  }
-
-  Trial { state, error: max(max(estimate, overrun), halvings.powi(4)) }
+  solution = Solution { end: state, increments }
+  overrun = order_zero.overrun_error(system, solution, scarce, turnover, allowance)
+  Trial { state: solution.end, error: max(max(estimate, overrun), halvings.powi(4)) }
 }
 
-// Returns bounds on a concentration once a step is under way, which are the least and the greatest
-// of its cubic's Bezier points. Each liter grows by `added_liters` during the step.
-fn path_bounds(
-  first: F64,
-  final: F64,
-  increments: [Increment],
-  species: Size,
-  added_liters: F64,
-) -> (F64, F64) {
-  var bent = 0.0, twisted = 0.0
-  for at in 0..bend.size {
-    bent += bend[at] * increments[at].concentrations[species]
-    twisted += twist[at] * increments[at].concentrations[species]
-  }
-
-  undiluted = final * (1.0 + added_liters)
-  early = (2.0 * first + undiluted + bent) / (3.0 + added_liters)
-  late = (first + 2.0 * undiluted + bent + twisted) / (3.0 + 2.0 * added_liters)
-  (min(min(early, late), final), max(max(early, late), final))
-}
-
-// Returns I - weight J, where J is the Jacobian of the concentrations' rates of change.
+// Returns I - gamma h J, where h is the step's length, and J is the Jacobian of the concentrations'
+// rates of change.
 fn step_matrix(
   kinetics: Kinetics,
-  partials: [Partial],
-  weight: F64,
-  size: Size,
+  derivatives: Derivatives,
+  start: State,
+  step: Step,
 ) -> List<List<Entry>> {
+  size = start.concentrations.size
+  weight = gamma * step.seconds
   var rows = List.filled(size, List<Entry>())
   for at in 0..size { rows[at].push(Entry { column: at, value: 1.0 }) }
-  for partial in partials {
+  for partial in derivatives.by_concentration {
     for change in kinetics.changes[partial.reaction] {
       value = -weight * change.moles * partial.value
       rows[change.species].push(Entry { column: partial.species, value })
@@ -228,63 +185,18 @@ fn step_matrix(
   rows
 }
 
-// Two scarce reactants of one reaction, or of a cycle, have columns so large and so alike that a
-// pivot cancels to nothing, even in a tiny step. This keeps it clear of rounding, and refining the
-// solution makes up for it.
-fn pad_diagonal(edit row: List<Entry>, at: Size) {
-  diagonal = row.filter(entry => entry.column == at).sum(entry => entry.value)
-  row.push(Entry { column: at, value: padding * diagonal })
-}
-
-// The linear equations that every stage of one step has to solve:
-//   extents = explicit + weight * partials * concentrations
+// The linear equations that every stage of one step has to solve for its increment:
+//   extents = explicit + weight * derivatives.by_concentration * concentrations
 //   concentrations = kinetics.change_from(extents, a share of the inflow)
-type StageSystem {
+pub data StageSystem {
   kinetics: read Kinetics,
-  partials: [Partial],
-  weight: F64,
-  inflow: read Intake,
-  scarce: read Set<Size>,
-  factors: linear.Factors,
+  start: read State,
+  step: read Step,
+  derivatives: read Derivatives,  // at the start
+  factors: linear.Factors,        // of the step's matrix
 }
 
-// A reactant of order 0 is used at the same rate however little there is. So near zero it can be
-// the small difference of large amounts, whose rounding no shorter step would remove. This returns
-// how far that rounding can move each value in a step.
-fn StageSystem.noise(self, start: State, step: Step, tolerance: Tolerance) -> Noise {
-  amounts = start.concentrations
-  var noise = Noise {
-    concentrations: List.filled(amounts.size, 0.0),
-    extents: List.filled(start.extents.size, 0.0),
-  }
-
-  var stocked = Set<Size>()
-  for need in @kinetics.needs {
-    if not @scarce.has(need.species) { stocked.add(need.species) }
-  }
-
-  if stocked.is_empty() { return noise }
-  for reaction, rate in @kinetics.gross_rates(amounts, step.ramp.start_kelvin) {
-    rounding = rate_rounding * rate * step.seconds
-    changes = @kinetics.changes[reaction]
-    is_felt = changes.any(
-      change => stocked.has(change.species)
-        and rounding > negligible_share * tolerance.relative * amounts[change.species]
-    )
-    if not is_felt { continue }
-
-    // Fast reactions undo most of it, and pass some on to other species.
-    var pushed = List.filled(amounts.size, 0.0)
-    for change in changes { pushed[change.species] = change.moles * rounding }
-    moved = @factors.solve(pushed)
-    for species, amount in moved { noise.concentrations[species] += amount.abs() }
-    for partial in @partials {
-      noise.extents[partial.reaction] += (@weight * partial.value * moved[partial.species]).abs()
-    }
-  }
-
-  noise
-}
+pub fn StageSystem.weight(self) -> F64 { gamma * @step.seconds }
 
 // One solve would be exact but for rounding, which grows with stiffness and would leak atoms. So
 // this goes on solving for whatever the extents and the concentrations still disagree by.
@@ -292,26 +204,25 @@ fn StageSystem.solve(
   self,
   take explicit: List<F64>,
   inflow_share: F64,
-  start: [F64],
-  allowance: Allowance,
+  is_settled: fn([F64], [F64]) -> Bool,
 ) -> Increment? {
-  var concentrations = List.filled(start.size, 0.0), extents = explicit
+  size = @start.concentrations.size
+  weight = @weight()
+  var concentrations = List.filled(size, 0.0), extents = explicit
   for refinements in 0..=max_refinements {
-    var fed = List.filled(start.size, 0.0)
-    for species, moles in @inflow.moles { fed[species] = inflow_share * moles }
+    var fed = List.filled(size, 0.0)
+    for species, moles in @step.inflow.moles { fed[species] = inflow_share * moles }
 
     var mismatch = @kinetics.change_from(extents, fed)
     add_scaled(edit mismatch, -1.0, concentrations)
     correction = @factors.solve(mismatch)
 
     add_scaled(edit concentrations, 1.0, correction)
-    for partial in @partials {
-      extents[partial.reaction] += @weight * partial.value * correction[partial.species]
+    for partial in @derivatives.by_concentration {
+      extents[partial.reaction] += weight * partial.value * correction[partial.species]
     }
 
-    if refinements > 0
-        and allowance.concentration_error(correction, start, concentrations) <= negligible_share
-        and @rations_are_settled(correction, start, concentrations, allowance.tolerance) {
+    if refinements > 0 and is_settled(correction, concentrations) {
       return Increment { concentrations, extents }
     }
   }
@@ -319,27 +230,21 @@ fn StageSystem.solve(
   none
 }
 
-// A scarce reactant is far below any tolerance, so a correction to it is judged by how far it moves
-// the reactions. The padding swallows its share of that, which could otherwise be all of a slow
-// supply.
-fn StageSystem.rations_are_settled(
-  self,
-  correction: [F64],
-  start: [F64],
-  increments: [F64],
-  tolerance: Tolerance,
-) -> Bool {
-  if @scarce.is_empty() { return true }
-  var moved = List.filled(@kinetics.changes.size, 0.0)
-  var allowed = List.filled(moved.size, negligible_share * tolerance.absolute / padding)
-  for Partial { reaction, species, value } in @partials {
-    if not @scarce.has(species) { continue }
-    amount = max(start[species], increments[species].abs())
-    moved[reaction] += @weight * value * correction[species]
-    allowed[reaction] += rate_rounding * @weight * value.abs() * amount
+// Where a step ends, and the increments of its stages.
+pub data Solution { end: State, increments: List<Increment> }
+
+// A cubic follows each amount from a step's start to its end, which the book calls dense output.
+// These are its two other coefficients.
+pub data Curve { bend: F64 = 0.0, twist: F64 = 0.0 }
+
+pub fn Solution.curve_of(self, species: Size) -> Curve {
+  var curve = Curve {}
+  for at in 0..bend_weights.size {
+    curve.bend += bend_weights[at] * @increments[at].concentrations[species]
+    curve.twist += twist_weights[at] * @increments[at].concentrations[species]
   }
 
-  worst_ratio(moved, at => allowed[at]) <= 1.0
+  curve
 }
 
 fn advanced(start: State, increments: [Increment], weights: [F64]) -> State {
@@ -356,10 +261,4 @@ fn add_scaled(edit totals: [F64], scale: F64, values: [F64]) {
   require totals.size == values.size
 
   for at, value in values { totals[at] += scale * value }
-}
-
-// Above its last trace, a rationed reactant drives a reaction faster than its rate law allows.
-fn excess_error(highest: F64, turnover: F64, tolerance: Tolerance) -> F64 {
-  if highest <= last_trace { return 0.0 }
-  turnover * (1.0 - last_trace / highest) / (tolerance.absolute + tolerance.relative * turnover)
 }

@@ -1,4 +1,5 @@
 import ./arrhenius { RateConstant }
+import ./dosing { Intake }
 import ./helpers { network_of, reaction }
 import ./temperature { Ramp }
 

@@ -9,8 +9,8 @@ pub data Tolerance { relative: F64 = 1e-8, absolute: F64 = 1e-20 }
 // The share of a computed rate that may be rounding. No step size removes it, so it's allowed for
 // in three places:
 // - in each extent, by `extent_error` below
-// - in a reactant of order 0 that's near zero, by `noise`
-// - in a stage's correction to a scarce reactant, by `rations_are_settled`
+// - in a reactant of order 0 that's near zero, by `order_zero.noise`
+// - in a stage's correction to a scarce reactant, by `order_zero.rations_are_settled`
 pub const rate_rounding = 1e-13
 
 // An error below this share of the tolerance is too small to refine or to allow for.

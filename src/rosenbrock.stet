@@ -1,18 +1,9 @@
 // One step of RODAS4, an L-stable Rosenbrock method of order 4 with an error estimate of order 3.
 // See Hairer and Wanner, "Solving Ordinary Differential Equations II", sections IV.7 and VI.4.
 
-import ./cycle { Cycles }
 import ./kinetics { Derivatives, Kinetics }
 import ./linear { Entry }
-import ./order_zero
 import ./state { State, Step }
-import ./tolerance { Allowance, Tolerance, negligible_share }
-
-// The end of a step. `error` is the largest estimated error, as a multiple of the tolerance.
-pub data Trial { state: State, error: F64 }
-
-// What one stage adds to a state, in mol/L. It's u(i) in the book.
-pub data Increment { concentrations: List<F64>, extents: List<F64> }
 
 // In the book's letters, these are alpha(i), gamma(i), a(i, j) and c(i, j).
 data Stage { time: F64, drift: F64, advance: List<F64>, carry: List<F64> }
@@ -62,110 +53,22 @@ const twist_weights = [
 
 const max_refinements = 8
 
-// Tries a step. Returns none if its equations can't be solved accurately.
-//
-// Until the step ends, amounts are kept per
-// liter of the volume that it began with. Dilution then changes the rates and not the amounts, so
-// the moles add up however long the step is.
-pub fn attempt(
-  kinetics: Kinetics,
-  cycles: Cycles,
-  start: State,
-  step: Step,
-  tolerance: Tolerance,
-) -> Trial? {
-  scarce = order_zero.find_scarce(kinetics, start, tolerance)
-  if scarce.is_empty() {
-    take_step(kinetics, scarce, cycles, start, step, tolerance)
-  } else {
-    take_step(kinetics.rationed(scarce), scarce, cycles, start, step, tolerance)
-  }
+// The linear equations that every stage of one step has to solve for its increment:
+//   extents = explicit + weight * derivatives.by_concentration * concentrations
+//   concentrations = kinetics.change_from(extents, a share of the inflow)
+pub data StageSystem {
+  kinetics: read Kinetics,
+  start: read State,
+  step: read Step,
+  derivatives: read Derivatives,  // at the start
+  factors: linear.Factors,        // of the step's matrix
 }
 
-// `kinetics` already rations the `scarce` species.
-fn take_step(
-  kinetics: Kinetics,
-  scarce: Set<Size>,
-  cycles: Cycles,
-  start: State,
-  step: Step,
-  tolerance: Tolerance,
-) -> Trial? {
-  Step { seconds, ramp, inflow } = step
-  derivatives = kinetics.derivatives(start.concentrations, ramp.start_kelvin)
-  by_volume: List<F64>? = if inflow.liters > 0.0 {
-    kinetics.by_volume(start.concentrations, ramp.start_kelvin)
-  } else {
-    none
-  }
-
-  var matrix = step_matrix(kinetics, derivatives, start, step)
-  order_zero.pad_diagonals(edit matrix, scarce)
-  factors = try kinetics.pattern.factor(matrix)
-  system = StageSystem { kinetics, derivatives, start, step, factors }
-  weight = system.weight()
-
-  allowance = Allowance { tolerance, noise: order_zero.noise(system, scarce, tolerance) }
-  var increments = List<Increment>(), reached = copy start
-  for stage in stages {
-    reached = advanced(start, increments, stage.advance)
-    kelvin = ramp.kelvin_after(stage.time * seconds)
-    rates = kinetics.diluted_rates(reached.concentrations, kelvin, 1.0 + stage.time * inflow.liters)
-    warming = stage.drift * seconds * ramp.kelvin_per_second
-
-    var explicit = rates.map(rate => weight * rate)
-    add_scaled(edit explicit, weight * warming, derivatives.by_kelvin)
-    if by_volume is some(slopes) {
-      add_scaled(edit explicit, weight * stage.drift * inflow.liters, slopes)
-    }
-
-    for at, carry in stage.carry {
-      add_scaled(edit explicit, gamma * carry, increments[at].extents)
-    }
-
-    // For whatever has a steady rate, a stage's equations give `drift` times the step's total.
-    increments.push(try system.solve(explicit, stage.drift, (correction, increment) => {
-      allowance.concentration_error(correction, start.concentrations, increment) <= negligible_share
-        and order_zero.rations_are_settled(system, scarce, correction, increment, tolerance)
-    }))
-  }
-
-  // The last stage starts from the answer of order 3, so its increment is also the error estimate.
-  last = increments[stages.size - 1]
-  var state = advanced(reached, [last], [1.0])
-  end_liters = step.end_liters()
-  state.dilute(end_liters)
-
-  // The estimate is divided by the rates at the step's start, so it's too small by as much as they
-  // fall during the step. More than one halving of a rate constant or a concentration is therefore
-  // an error too, which is scaled below to go as the step's fourth power, like the estimate. So is
-  // more than one doubling of the volume, since an inflow can hide that from the concentrations.
-  end_kelvin = step.end_kelvin()
-  halvings = max(
-    max(kinetics.most_halvings(ramp.start_kelvin, end_kelvin), end_liters.log2()),
-    allowance.most_halvings(start.concentrations, state.concentrations, cycles),
-  )
-
-  // Below 2e-308 a float loses its digits, until even its sign is noise that no retry would cure.
-  for edit amount in state.concentrations {
-    if amount.abs() < F64.smallest_normal() { amount = 0.0 }
-  }
-
-  turnover =
-    kinetics.gross_rates(state.concentrations, end_kelvin).map(rate => rate.abs() * seconds)
-  estimate = max(
-    allowance.concentration_error(last.concentrations, start.concentrations, state.concentrations),
-    allowance.extent_error(last.extents, state.extents, turnover),
-  )
-
-  solution = Solution { end: state, increments }
-  overrun = order_zero.overrun_error(system, solution, scarce, turnover, allowance)
-  Trial { state: solution.end, error: max(max(estimate, overrun), halvings.powi(4)) }
-}
+pub fn StageSystem.weight(self) -> F64 { gamma * @step.seconds }
 
 // Returns I - gamma h J, where h is the step's length, and J is the Jacobian of the concentrations'
 // rates of change.
-fn step_matrix(
+pub fn step_matrix(
   kinetics: Kinetics,
   derivatives: Derivatives,
   start: State,
@@ -185,18 +88,66 @@ fn step_matrix(
   rows
 }
 
-// The linear equations that every stage of one step has to solve for its increment:
-//   extents = explicit + weight * derivatives.by_concentration * concentrations
-//   concentrations = kinetics.change_from(extents, a share of the inflow)
-pub data StageSystem {
-  kinetics: read Kinetics,
-  start: read State,
-  step: read Step,
-  derivatives: read Derivatives,  // at the start
-  factors: linear.Factors,        // of the step's matrix
+// What one stage adds to a state, in mol/L. It's u(i) in the book.
+pub data Increment { concentrations: List<F64>, extents: List<F64> }
+
+// Where a step ends, and the increments of its stages.
+pub data Solution { end: State, increments: List<Increment> }
+
+// Runs the stages. Each one's increment is refined until `is_settled(correction, increment)` holds
+// of its concentrations, and this returns none if that doesn't happen.
+//
+// Until the step ends, amounts are kept per liter of the volume that it began with. Dilution then
+// changes the rates and not the amounts, so the moles add up however long the step is.
+pub fn take_step(system: StageSystem, is_settled: fn([F64], [F64]) -> Bool) -> Solution? {
+  StageSystem { kinetics, start, step, .. } = system
+  by_volume: List<F64>? = if step.inflow.liters > 0.0 {
+    kinetics.by_volume(start.concentrations, step.ramp.start_kelvin)
+  } else {
+    none
+  }
+
+  var increments = List<Increment>(), reached = copy start
+  for stage in stages {
+    reached = advanced(start, increments, stage.advance)
+    explicit = system.explicit_part(stage, reached, increments, by_volume)
+
+    // For whatever has a steady rate, a stage's equations give `drift` times the step's total.
+    increments.push(try system.solve(explicit, stage.drift, is_settled))
+  }
+
+  var end = advanced(reached, increments.last_items(1), [1.0])
+  end.dilute(step.end_liters())
+  Solution { end, increments }
 }
 
-pub fn StageSystem.weight(self) -> F64 { gamma * @step.seconds }
+// Returns what's known of a stage's extents before it's solved: the rates where it starts, how they
+// drift with the temperature and the volume, and what it carries over from the earlier stages.
+fn StageSystem.explicit_part(
+  self,
+  stage: Stage,
+  reached: State,
+  earlier: [Increment],
+  by_volume: List<F64>?,
+) -> List<F64> {
+  Step { seconds, ramp, inflow } = @step
+  weight = @weight()
+  kelvin = ramp.kelvin_after(stage.time * seconds)
+  rates = @kinetics.diluted_rates(reached.concentrations, kelvin, 1.0 + stage.time * inflow.liters)
+  var explicit = rates.map(rate => weight * rate)
+
+  warming = stage.drift * seconds * ramp.kelvin_per_second
+  add_scaled(edit explicit, weight * warming, @derivatives.by_kelvin)
+  if by_volume is some(slopes) {
+    add_scaled(edit explicit, weight * stage.drift * inflow.liters, slopes)
+  }
+
+  for at, carry in stage.carry {
+    add_scaled(edit explicit, gamma * carry, earlier[at].extents)
+  }
+
+  explicit
+}
 
 // One solve would be exact but for rounding, which grows with stiffness and would leak atoms. So
 // this goes on solving for whatever the extents and the concentrations still disagree by.
@@ -230,8 +181,8 @@ fn StageSystem.solve(
   none
 }
 
-// Where a step ends, and the increments of its stages.
-pub data Solution { end: State, increments: List<Increment> }
+// The last stage starts from the answer of order 3, so its increment is also the error estimate.
+pub fn Solution.error_estimate(self) -> read Increment { @increments[stages.size - 1] }
 
 // A cubic follows each amount from a step's start to its end, which the book calls dense output.
 // These are its two other coefficients.

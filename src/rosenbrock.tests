@@ -1,15 +1,9 @@
 import ./arrhenius { RateConstant }
 import ./dosing { Intake }
 import ./helpers { network_of, reaction }
-import ./temperature { Ramp }
+import ./stepper { attempt_step, heating, pure }
 
-const pure = State { concentrations: [1.0, 0.0], extents: [0.0] }
 const heated = RateConstant { value: 0.3, reference_kelvin: 300.0, activation_energy: 4e4 }
-const heating = Ramp { start_kelvin: 300.0, kelvin_per_second: 20.0 }
-
-fn attempt_step(kinetics: Kinetics, start: State, step: Step) -> Trial? {
-  attempt(kinetics, Cycles(kinetics), start, step, Tolerance {})
-}
 
 // Runs 2 A -> B for a second of heating, and compares it with A = 1 / (1 + 2 * integral of k).
 fn error_with(steps: Int) -> F64 {
@@ -48,23 +42,6 @@ test "a step a trillion times longer than a reaction lands on its equilibrium, a
   expect (trial.state.extents[0] - made).abs() < 1e-12
 }
 
-test "the error estimate tells a long step from a short one" {
-  kinetics = Kinetics(network_of(["C", "C"], [reaction([(1, 0)], [(1, 1)], 1.0)]))
-  expect attempt_step(kinetics, pure, Step { seconds: 1.0, ramp: heating }) is some(long)
-    and long.error > 1.0
-  expect attempt_step(kinetics, pure, Step { seconds: 1e-3, ramp: heating }) is some(short)
-    and short.error < 1.0
-}
-
-test "an overdrawn reagent is left negative for the solver to see, however little there is" {
-  scale = each(1.0, 1e-30, 1e-140)
-  reactions = [reaction([(1, 0)], [(1, 1)], 1.0), reaction([(1, 1), (1, 2)], [(1, 3)], 1e9 / scale)]
-  kinetics = Kinetics(network_of(["H", "H", "N", "NH"], reactions))
-  start = State { concentrations: [scale, 0.0, 0.5 * scale, 0.0], extents: [0.0, 0.0] }
-  trial = attempt_step(kinetics, start, Step { seconds: 1.0, ramp: heating }) else panic("unsolved")
-  expect trial.state.concentrations[2] < -0.1 * scale
-}
-
 // Runs 2 A -> B for a second while a liter grows to two. In moles, A = 1 / (1 + 2 k ln V).
 fn diluted_error_with(steps: Int) -> F64 {
   kinetics = Kinetics(network_of(["C", "C2"], [reaction([(2, 0)], [(1, 1)], 0.3)]))
@@ -93,13 +70,4 @@ test "the moles add up after a step with an inflow, however inaccurate it is" {
   made = 4.0 * trial.state.extents[0]
   expect (4.0 * trial.state.concentrations[0]).is_near(1.0 + 2.0 - 2.0 * made, 1e-12)
   expect (4.0 * trial.state.concentrations[1]).is_near(0.5 + made, 1e-12)
-}
-
-test "a step may not more than double the volume, even if no concentration falls" {
-  kinetics = Kinetics(network_of(["C", "C"], [reaction([(1, 0)], [(1, 1)], 0.0)]))
-  liters = each(0.9, 1.1)
-  inflow = Intake { liters, moles: Map.of_pairs([(0, liters)]) }
-  trial = attempt_step(kinetics, pure, Step { seconds: 1.0, ramp: heating, inflow })
-    else panic("unsolved")
-  expect (trial.error > 1.0) == (liters > 1.0)
 }

@@ -4,9 +4,9 @@ import ./cycle { Cycles }
 import ./dosing { Dosing, FeedRates, Portion, Timeline, no_change_between }
 import ./kinetics { Kinetics }
 import ./network { Network }
-import ./rosenbrock { Trial }
 import ./schedule { Schedule }
 import ./state { State, Step }
+import ./stepper { Trial }
 import ./temperature { Program, Ramp }
 import ./tolerance { Tolerance }
 
@@ -194,11 +194,11 @@ fn Vessel.advance(
 
   // The step that's judged is the one that was tried.
   claim before Vessel.accept_or_shrink(_, _, _, judged) {
-    last rosenbrock.attempt(_, _, _, tried, _) returned _ and identical(judged, tried)
+    last stepper.attempt(_, _, _, tried, _) returned _ and identical(judged, tried)
   }
 
   // After a step is refused, the next try is shorter, and starts from the same state.
-  claim before rosenbrock.attempt(_, cycles, state, retry, _) {
+  claim before stepper.attempt(_, cycles, state, retry, _) {
     if last Vessel.accept_or_shrink(vessel, _, _, refused) returned false {
       retry.seconds < refused.seconds
         and identical(state, vessel.state)
@@ -235,7 +235,7 @@ fn Vessel.advance(
       inflow: flow.per_liter(@liters + elapsed / length * flow.liters, share: seconds / length),
     }
 
-    trial = rosenbrock.attempt(kinetics, @cycles, @state, step, settings.tolerance)
+    trial = stepper.attempt(kinetics, @cycles, @state, step, settings.tolerance)
     if @accept_or_shrink(kinetics, trial, step) {
       elapsed = if seconds == remaining { length } else { elapsed + seconds }
     }

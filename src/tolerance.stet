@@ -31,6 +31,11 @@ pub fn Allowance.concentration_error(self, errors: [F64], first: [F64], second: 
   worst_ratio(errors, at => @for_species(at, max(first[at].abs(), second[at].abs())))
 }
 
+// Whether a correction to a stage's increment is too small to be worth another.
+pub fn Allowance.is_settled(self, correction: [F64], start: [F64], increment: [F64]) -> Bool {
+  @concentration_error(correction, start, increment) <= negligible_share
+}
+
 // `turnover` is what went through each reaction during the step, counting both directions. A net
 // rate is the difference of those two, so it has the rounding of both.
 pub fn Allowance.extent_error(self, errors: [F64], extents: [F64], turnover: [F64]) -> F64 {

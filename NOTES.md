@@ -13,11 +13,7 @@ None.
 7. No result rests on a cycle of order 0 that's running on next to nothing, as README.md defines that. The run gives up instead.
 
 ## Other rules that a user would notice
-- A stop may be at time 0, and the report then says that running the batch gains nothing.
-- The material through a reversible reaction is the net amount. To see each direction, write two one-way reactions.
-- The limit is tested at each sample alone, so a batch may go over it and come back.
 - The limit is strict, and is tested on the computed amounts before they're rounded for printing. Amounts that are exactly at it meet it, as 0.1 + 0.2 meets 0.3, whatever floats would make of the sum.
-- If a limit a part in a billion higher would give a stop with more product, the advice names that sample as too close to call. It's still marked as over.
 - A concentration within 2e-308 mol/L of zero, where floats underflow, is zero. Nothing else is ever rounded up to zero. An `--atol` below that can make the solver give up.
 - Times are read to 14 digits, so closer ones are the same time, and a flow between them is refused. The report writes them to 10, or more if two samples would look alike.
 - `sample every … until` samples its end too, even when that isn't a multiple of the gap.
@@ -30,4 +26,3 @@ None.
 - An addition is finished at a stop that's at the time of its `at`, or at the end of its flow. The share of an unfinished one is rounded to six digits, so it can say 100%.
 - An `add` with no `volume` line is refused at the first `add`. One with no volume and no species is allowed, and adds nothing.
 - A flow that lasts less than 1e-200 s goes in at once.
-- A run that the solver gives up on prints no results.

@@ -74,7 +74,7 @@ fn excess_error(highest: F64, turnover: F64, tolerance: Tolerance) -> F64 {
 pub fn pad_diagonals(edit matrix: [List<Entry>], scarce: Set<Size>) {
   for species in scarce {
     edit row = matrix[species]
-    diagonal = row.filter(entry => entry.column == species).sum(entry => entry.value)
+    diagonal = row.sum(entry => if entry.column == species { entry.value } else { 0.0 })
     row.push(Entry { column: species, value: padding * diagonal })
   }
 }
@@ -91,11 +91,12 @@ pub fn rations_are_settled(
 ) -> Bool {
   if scarce.is_empty() { return true }
   weight = system.weight()
+  start = system.start.concentrations[..]
   var moved = List.filled(system.kinetics.changes.size, 0.0)
   var allowed = List.filled(moved.size, negligible_share * tolerance.absolute / padding)
   for Partial { reaction, species, value } in system.derivatives.by_concentration {
     if not scarce.has(species) { continue }
-    amount = max(system.start.concentrations[species], increment[species].abs())
+    amount = max(start[species], increment[species].abs())
     moved[reaction] += weight * value * correction[species]
     allowed[reaction] += rate_rounding * weight * value.abs() * amount
   }

@@ -107,7 +107,7 @@ pub fn take_step(system: StageSystem, is_settled: fn([F64], [F64]) -> Bool) -> S
     none
   }
 
-  var increments = List<Increment>(), reached = copy start
+  var increments = List<Increment>(), reached = State { concentrations: [], extents: [] }
   for stage in stages {
     reached = advanced(start, increments, stage.advance)
     explicit = system.explicit_part(stage, reached, increments, by_volume)
@@ -116,9 +116,9 @@ pub fn take_step(system: StageSystem, is_settled: fn([F64], [F64]) -> Bool) -> S
     increments.push(try system.solve(explicit, stage.drift, is_settled))
   }
 
-  var end = advanced(reached, increments.last_items(1), [1.0])
-  end.dilute(step.end_liters())
-  Solution { end, increments }
+  add_increment(edit reached, 1.0, increments[stages.size - 1])
+  reached.dilute(step.end_liters())
+  Solution { end: reached, increments }
 }
 
 // Returns what's known of a stage's extents before it's solved: the rates where it starts, how they
@@ -158,27 +158,31 @@ fn StageSystem.solve(
   is_settled: fn([F64], [F64]) -> Bool,
 ) -> Increment? {
   size = @start.concentrations.size
-  weight = @weight()
-  var concentrations = List.filled(size, 0.0), extents = explicit
+  var increment = Increment { concentrations: List.filled(size, 0.0), extents: explicit }
   for refinements in 0..=max_refinements {
-    var fed = List.filled(size, 0.0)
-    for species, moles in @step.inflow.moles { fed[species] = inflow_share * moles }
-
-    var mismatch = @kinetics.change_from(extents, fed)
-    add_scaled(edit mismatch, -1.0, concentrations)
-    correction = @factors.solve(mismatch)
-
-    add_scaled(edit concentrations, 1.0, correction)
-    for partial in @derivatives.by_concentration {
-      extents[partial.reaction] += weight * partial.value * correction[partial.species]
-    }
-
-    if refinements > 0 and is_settled(correction, concentrations) {
-      return Increment { concentrations, extents }
-    }
+    correction = @refine(edit increment, inflow_share)
+    if refinements > 0 and is_settled(correction, increment.concentrations) { return increment }
   }
 
   none
+}
+
+// Solves for the disagreement once, and returns how far that moved the concentrations.
+fn StageSystem.refine(self, edit increment: Increment, inflow_share: F64) -> List<F64> {
+  var fed = List.filled(increment.concentrations.size, 0.0)
+  for species, moles in @step.inflow.moles { fed[species] = inflow_share * moles }
+
+  var mismatch = @kinetics.change_from(increment.extents, fed)
+  add_scaled(edit mismatch, -1.0, increment.concentrations)
+  correction = @factors.solve(mismatch)
+
+  add_scaled(edit increment.concentrations, 1.0, correction)
+  weight = @weight()
+  for partial in @derivatives.by_concentration {
+    increment.extents[partial.reaction] += weight * partial.value * correction[partial.species]
+  }
+
+  correction
 }
 
 // The last stage starts from the answer of order 3, so its increment is also the error estimate.
@@ -200,12 +204,13 @@ pub fn Solution.curve_of(self, species: Size) -> Curve {
 
 fn advanced(start: State, increments: [Increment], weights: [F64]) -> State {
   var sum = copy start
-  for at, weight in weights {
-    add_scaled(edit sum.concentrations, weight, increments[at].concentrations)
-    add_scaled(edit sum.extents, weight, increments[at].extents)
-  }
-
+  for at, weight in weights { add_increment(edit sum, weight, increments[at]) }
   sum
+}
+
+fn add_increment(edit state: State, weight: F64, increment: Increment) {
+  add_scaled(edit state.concentrations, weight, increment.concentrations)
+  add_scaled(edit state.extents, weight, increment.extents)
 }
 
 fn add_scaled(edit totals: [F64], scale: F64, values: [F64]) {
